@@ -1,0 +1,55 @@
+// Where the slats are. Only this file can move them, so no spring or finger can break their rules.
+import ./column { Column, Lift, is_resting, slat_count }
+
+// A slat is a row of straight pieces that join at evenly spaced stations. The first and last
+// stations are its ends.
+pub const station_count = 25
+pub const last_station = station_count - 1
+
+// A Column keeps its slats in order, so they're in order at every station.
+pub type Blinds { pub readonly columns: List<Column> }
+  claim @columns.size == station_count
+  claim is_resting(@columns[0]) and is_resting(@columns[last_station])
+
+// Blinds whose slats are all straight, with the rail's ends at these heights.
+pub fn Blinds.straight(left: Lift, right: Lift) -> Blinds {
+  claim result.left().rail == left and result.right().rail == right
+
+  (first, last) = (Column.on_ladder(left).heights, Column.on_ladder(right).heights)
+  wishes = List.filled_by(station_count, station => {
+    List.filled_by(slat_count, slat => between(first[slat], last[slat], station))
+  })
+
+  Blinds.arranged(left, right, wishes)
+}
+
+// Blinds whose slats bend toward `wishes[station][slat]`. The wishes for the ends are ignored.
+pub fn Blinds.arranged(left: Lift, right: Lift, wishes: [List<Int>]) -> Blinds {
+  require wishes.size == station_count and wishes.all(heights => heights.size == slat_count)
+  claim result.left().rail == left and result.right().rail == right
+
+  var columns: List<Column> = [Column.on_ladder(left)]
+  for station in 1..last_station {
+    columns.push(Column.jostled(between(left, right, station), wishes[station]))
+  }
+
+  columns.push(Column.on_ladder(right))
+  Blinds { columns }
+}
+
+pub fn Blinds.left(self) -> read Column { @columns[0] }
+pub fn Blinds.right(self) -> read Column { @columns[last_station] }
+
+// The height at a station of the straight line that joins two ends.
+fn between(left: Int, right: Int, station: Int) -> Int {
+  (left * (last_station - station) + right * station) / last_station
+}
+
+// The harm that the order prevents: nowhere does any slat touch or pass any other.
+pub proof fn slats_never_cross(blinds: Blinds, station: Int, lower: Int, upper: Int) {
+  require 0 <= station < station_count and 0 <= lower < upper < slat_count
+  claim blinds.columns[station].heights[lower] < blinds.columns[station].heights[upper]
+  decreases upper
+
+  if upper > lower + 1 { slats_never_cross(blinds, station, lower, upper - 1) }
+}
