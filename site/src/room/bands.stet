@@ -6,7 +6,8 @@ import ./geometry { head_y, millimeters, mix }
 
 // The glass starts this far down, just behind the lowered rail.
 pub const glass_bottom = -8.0
-pub const rail_height = 13.0
+pub const head_rail_bottom = head_y - 11.0
+const rail_depth = 10.4
 
 // A slat hides this much on each side of its middle when it's open, and when it's shut.
 const open_reach = 2.6
@@ -19,13 +20,14 @@ pub fn Band.is_closed(self) -> Bool {
   every station in 0..station_count { @high[station] <= @low[station] }
 }
 
-// The rail hangs under the height that the slats are stacked on.
-pub fn rail_band(blinds: Blinds) -> Band {
-  high = blinds.columns.map(column => millimeters(column.rail) + open_reach)
-  Band { low: high.map(y => y - rail_height), high }
+// `twist` runs from 0 for open to 1 for shut. The rail turns with the slats, to meet the lowest.
+pub fn rail_band(blinds: Blinds, twist: F64) -> Band {
+  Band {
+    low: blinds.columns.map(column => level(column, -1) - rail_depth),
+    high: blinds.columns.map(column => level(column, -1) + mix(open_reach, shut_reach, twist)),
+  }
 }
 
-// `twist` runs from 0 for open to 1 for shut.
 pub fn slat_band(blinds: Blinds, slat: Int, twist: F64) -> Band {
   reach = mix(open_reach, shut_reach, twist)
 
@@ -48,18 +50,16 @@ fn level(column: Column, slat: Int) -> F64 {
 
 // The strips of glass that nothing covers, from the bottom up. `twists` has one for each slat.
 pub fn openings(blinds: Blinds, twists: [F64]) -> List<Band> {
-  rail = rail_band(blinds)
+  rail = rail_band(blinds, twists[0])
   var found: List<Band> = [gap(List.filled(station_count, glass_bottom), rail.low)]
-
-  // The rail and the head rail each have a lip that meets a shut slat.
-  var below = rail.high.map(y => y + (shut_reach - open_reach) * twists[0])
+  var below = rail.high
   for slat in 0..slat_count {
     face = slat_band(blinds, slat, twists[slat])
     found.push(gap(below, face.low))
     below = face.high
   }
 
-  found.push(gap(below, List.filled(station_count, head_y - shut_reach)))
+  found.push(gap(below, List.filled(station_count, head_rail_bottom)))
   found.filter(band => not band.is_closed())
 }
 

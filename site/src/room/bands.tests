@@ -24,6 +24,6 @@ test "raised blinds cover only the top of the glass" {
 }
 
 test "an edge runs straight between stations" {
-  rail = rail_band(Blinds.straight(240_000, 0))
+  rail = rail_band(Blinds.straight(240_000, 0), 0.0)
   expect [0.0, 0.1, 1.0].map(share => edge_at(rail.high, share).round_to(3)) == [242.6, 218.6, 2.6]
 }

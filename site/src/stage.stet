@@ -1,0 +1,43 @@
+// The canvas, and the room that it shows.
+import browser
+import ./picture/camera { Camera }
+import ./picture/picture
+import ./room/room { Room }
+
+// A hidden tab gets no frames, so a long gap counts as this many milliseconds.
+const longest_frame = 100.0
+
+// More pixels than this to a CSS pixel would cost frames, and look no better.
+const top_density = 2.0
+
+pub var room = Room()
+
+pub view Stage() {
+  <canvas
+    role="img"
+    aria-label="A sunny room with blinds at the window and a cat on the floor"
+    on.mount={await animate(element)}
+  ></canvas>
+}
+
+fn animate(canvas: HTMLCanvasElement) {
+  pen = canvas.get_context("2d") else return
+  var last_frame = await Window.next_frame()
+  loop {
+    paint(canvas, pen)
+    now = await Window.next_frame()
+    @room.advance(min(now - last_frame, longest_frame) / 1000.0)
+    last_frame = now
+  }
+}
+
+fn paint(canvas: HTMLCanvasElement, pen: CanvasRenderingContext2D) {
+  camera = Camera { width: F64(canvas.client_width), height: F64(canvas.client_height) }
+  if camera.zoom() <= 0.0 { return }
+  density = min(window.device_pixel_ratio, top_density)
+  width = (camera.width * density).to_int_clamped()
+  height = (camera.height * density).to_int_clamped()
+  if canvas.width != width { canvas.width = width }
+  if canvas.height != height { canvas.height = height }
+  picture.paint(pen, camera, density, @room)
+}
