@@ -1,5 +1,6 @@
 import test_tabs
-import ./helpers { is_slat, open_room }
+import test_tabs { wait }
+import ./helpers { canvas, is_shivering, is_slat, open_room, point_at, press_at }
 
 with test_tabs
 
@@ -7,4 +8,37 @@ test "the slats are drawn on their rungs, with sky between them" {
   tab = open_room()
   expect is_slat(tab, 200.0, 380.0) and is_slat(tab, 200.0, 399.0)
   expect not is_slat(tab, 200.0, 389.5)
+}
+
+test "a strum sets the slats that it passes shivering, until they settle" {
+  tab = open_room()
+  press_at(tab, 60.0, 340.0)
+  point_at(tab, 60.0, 230.0)
+  tab.pointer_up()
+  wait(100ms)
+  expect is_shivering(tab, 60.0, 285.0) and not is_shivering(tab, 60.0, 399.0)
+  wait(3s)
+  expect not is_shivering(tab, 60.0, 285.0) and is_slat(tab, 60.0, 285.0)
+}
+
+test "holding still bends a peephole, which springs shut on letting go" {
+  tab = open_room()
+  press_at(tab, 60.0, 294.0)
+  wait(1s)
+  expect [266.0, 285.0, 304.0, 323.0].all(y => not is_slat(tab, 60.0, y))
+  expect is_slat(tab, -240.0, 285.0)
+  tab.pointer_up()
+  wait(2s)
+  expect [266.0, 285.0, 304.0, 323.0].all(y => is_slat(tab, 60.0, y))
+}
+
+test "two fingers hold two peepholes, and an interruption lets go of both" {
+  tab = open_room(has_touch_screen: true)
+  tab.finger_down(canvas, 600.0, 226.0, finger: 1)
+  tab.finger_down(canvas, 850.0, 150.0, finger: 2)
+  wait(1s)
+  expect not is_slat(tab, -100.0, 285.0) and not is_slat(tab, 150.0, 380.0)
+  tab.cancel_touch()
+  wait(2s)
+  expect is_slat(tab, -100.0, 285.0) and is_slat(tab, 150.0, 380.0)
 }

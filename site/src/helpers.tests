@@ -4,8 +4,9 @@ import test_tabs { BrowserTab, TestColor, css, open_blank_tab, wait }
 pub const canvas = css("canvas")
 
 // At this size a millimeter of the wall is one pixel, and the wall's origin is at (700, 520).
-pub fn open_room() -> BrowserTab {
+pub fn open_room(has_touch_screen: Bool = false) -> BrowserTab {
   tab = open_blank_tab()
+  if has_touch_screen { tab.add_touch_screen() }
   tab.resize(1400, 890)
   tab.set_frame_rate(10)
   tab.visit("/")
@@ -21,4 +22,20 @@ pub fn color(tab: BrowserTab, x: F64, y: F64) -> TestColor {
 pub fn is_slat(tab: BrowserTab, x: F64, y: F64) -> Bool {
   found = color(tab, x, y)
   found.r > found.b
+}
+
+pub fn point_at(tab: BrowserTab, x: F64, y: F64) { tab.point_at(canvas, 700.0 + x, 520.0 - y) }
+
+pub fn press_at(tab: BrowserTab, x: F64, y: F64) {
+  point_at(tab, x, y)
+  tab.pointer_down()
+}
+
+// Whether anything moves in a short upright strip of the picture.
+pub fn is_shivering(tab: BrowserTab, x: F64, y: F64) -> Bool {
+  before = List.filled_by(5, step => color(tab, x, y + 4.0 * F64(step)))
+  wait(100ms)
+  any step in 0..5 {
+    (color(tab, x, y + 4.0 * F64(step)).b - before[step].b).abs() > 25
+  }
 }

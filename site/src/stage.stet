@@ -2,6 +2,8 @@
 import browser
 import ./picture/camera { Camera }
 import ./picture/picture
+import ./room/geometry { Point }
+import ./room/hands { Hands, Target, target_at }
 import ./room/room { Room }
 
 // A hidden tab gets no frames, so a long gap counts as this many milliseconds.
@@ -11,13 +13,37 @@ const longest_frame = 100.0
 const top_density = 2.0
 
 pub var room = Room()
+var hands = Hands()
+var hovered = Target.nothing
 
 pub view Stage() {
   <canvas
     role="img"
     aria-label="A sunny room with blinds at the window and a cat on the floor"
+    class="over-{@hovered.name}"
     on.mount={await animate(element)}
+    on.pointerdown={if event.button == 0 { @hands.press(edit @room, event.id, place_of(event)) }}
+    on.pointermove={move_pointer(event)}
+    on.pointerup={@hands.release(edit @room, event.id)}
+    on.pointercancel={@hands.release(edit @room, event.id)}
   ></canvas>
+}
+
+fn place_of(event: PointerEvent) -> Point {
+  Camera { width: event.width, height: event.height }.point_under(event.x, event.y)
+}
+
+fn move_pointer(event: PointerEvent) {
+  @hands.drag(edit @room, event.id, place_of(event))
+  @hovered = target_at(@room, place_of(event))
+}
+
+// A button that's let go in another window is never reported.
+task let_go_on_leaving {
+  loop {
+    await Window.wait_for(["blur"])
+    @hands.release_all(edit @room)
+  }
 }
 
 fn animate(canvas: HTMLCanvasElement) {
