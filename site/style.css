@@ -16,5 +16,3 @@ canvas { display: block; width: 100%; height: 100%; touch-action: none; user-sel
 header { position: absolute; top: 2rem; left: 2rem; width: 17rem }
 
 h1 { margin: 0; font-size: 2.2rem; font-style: italic; font-weight: 500; line-height: 1.1 }
-
-.over-slats { cursor: pointer }

@@ -42,3 +42,18 @@ test "two fingers hold two peepholes, and an interruption lets go of both" {
   wait(2s)
   expect is_slat(tab, -100.0, 285.0) and is_slat(tab, 150.0, 380.0)
 }
+
+test "pulling the right cord hauls up the right end, which stays up" {
+  tab = open_room()
+  expect is_slat(tab, 235.0, 247.0)
+  press_at(tab, 285.0, 365.0)
+  point_at(tab, 300.0, 65.0)
+  tab.pointer_up()
+  point_at(tab, 300.0, 300.0)
+  wait(2s)
+
+  // The rail now runs from 110 on the left to 300 on the right.
+  expect not is_slat(tab, 235.0, 247.0) and is_slat(tab, 235.0, 284.0)
+  expect not is_slat(tab, 0.0, 190.0) and is_slat(tab, 0.0, 201.0)
+  expect is_slat(tab, -235.0, 119.0)
+}

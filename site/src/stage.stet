@@ -20,13 +20,19 @@ pub view Stage() {
   <canvas
     role="img"
     aria-label="A sunny room with blinds at the window and a cat on the floor"
-    class="over-{@hovered.name}"
+    style.cursor={if @hands.is_pulling() { "grabbing" } else { cursor_over(@hovered) }}
     on.mount={await animate(element)}
     on.pointerdown={if event.button == 0 { @hands.press(edit @room, event.id, place_of(event)) }}
     on.pointermove={move_pointer(event)}
     on.pointerup={@hands.release(edit @room, event.id)}
     on.pointercancel={@hands.release(edit @room, event.id)}
   ></canvas>
+}
+
+table cursor_over(target: Target) -> Literal {
+  :cord(_) => "grab"
+  :slats   => "pointer"
+  :nothing => "default"
 }
 
 fn place_of(event: PointerEvent) -> Point {

@@ -5,6 +5,7 @@ import ./camera { Camera }
 import ./color { hex }
 import ./interior
 import ./painter { Painter }
+import ./tackle { paint_cord }
 import ./venetian { paint_blinds }
 
 // `density` is how many of the canvas's own pixels there are to a CSS pixel.
@@ -20,4 +21,5 @@ pub fn paint(pen: CanvasRenderingContext2D, camera: Camera, density: F64, room: 
   interior.paint_frame(painter)
   painter.under(hex(0xffffff)).fill(interior.glass(), hex(0x9fd0f0))
   paint_blinds(painter, room)
+  for cord in room.cords { paint_cord(painter, cord) }
 }

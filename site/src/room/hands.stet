@@ -1,16 +1,19 @@
 // Turns what pointers do into what happens in the room. Each pointer has hold of one thing.
+import ./cord { Side }
 import ./finger { is_on_slats }
 import ./geometry { Point }
 import ./room { Room }
 
 // A press on nothing in particular is still a finger, since it may be dragged onto the slats.
-pub type Target = slats | nothing
+pub type Target = cord(Side) | slats | nothing
 
 pub fn target_at(room: Room, at: Point) -> Target {
+  if room.cords.first_where(cord => cord.is_under(at)) is some(cord) { return :cord(cord.side) }
   if is_on_slats(at, room.slats) { :slats } else { :nothing }
 }
 
-data Grip { target: Target }
+// A cord's tassel stays `offset` from the pointer, so it doesn't jump when it's grabbed.
+type Grip = finger | cord(side: Side, offset: Point)
 
 pub type Hands { grips: Map<Int, Grip> = Map() }
 
@@ -18,28 +21,36 @@ pub fn Hands.new() -> Hands { Hands {} }
 
 pub fn Hands.press(edit self, edit room: Room, id: Int, at: Point) {
   @release(edit room, id)
-  target = target_at(room, at)
-  match target {
-    :slats | :nothing => room.put_finger(id, at)
+  match target_at(room, at) {
+    :cord(side) => {
+      if @grips.any((_, grip) => grip is :cord(held, _) and held == side) { return }
+      @grips[id] = :cord(side, room.cord(side).tassel() - at)
+    }
+    :slats | :nothing => {
+      room.put_finger(id, at)
+      @grips[id] = :finger
+    }
   }
-
-  @grips[id] = Grip { target }
 }
 
-pub fn Hands.drag(edit self, edit room: Room, id: Int, to: Point) {
+pub fn Hands.drag(self, edit room: Room, id: Int, to: Point) {
   grip = @grips.get(id) else return
-  match grip.target {
-    :slats | :nothing => room.move_finger(id, to)
+  match grip {
+    :finger => room.move_finger(id, to)
+    :cord(side, offset) => room.hold_cord(side, to + offset)
   }
 }
 
 pub fn Hands.release(edit self, edit room: Room, id: Int) {
   grip = @grips.swap_remove(id) else return
-  match grip.target {
-    :slats | :nothing => room.lift_finger(id)
+  match grip {
+    :finger => room.lift_finger(id)
+    :cord(side, _) => room.let_go_of_cord(side)
   }
 }
 
 pub fn Hands.release_all(edit self, edit room: Room) {
   for id in @grips.keys() { @release(edit room, id) }
 }
+
+pub fn Hands.is_pulling(self) -> Bool { @grips.any((_, grip) => grip is not :finger) }

@@ -1,6 +1,7 @@
 // Everything that moves, and how one part drives the next.
 import ../rules/column { slat_count }
 import ./bands { Band }
+import ./cord { Cord, Side }
 import ./finger { Finger, tap }
 import ./geometry { Point }
 import ./slats { Press, Slats, step_seconds }
@@ -8,6 +9,7 @@ import ./slats { Press, Slats, step_seconds }
 pub type Room {
   pub readonly slats: Slats,
   pub readonly twists: List<F64>,
+  pub readonly cords: [Cord; 2],
 
   // The fingers that are among the slats, by the number of the pointer that moves each.
   pub readonly fingers: Map<Int, Finger> = Map(),
@@ -16,9 +18,19 @@ pub type Room {
   spare_seconds: F64 = 0.0,  // This is time that has passed, but not enough of it for a step.
 }
 
+// Someone has already left the blinds crooked.
 pub fn Room.new() -> Room {
-  Room { slats: Slats(130_000, 10_000), twists: List.filled(slat_count, 0.25) }
+  (left, right) = (Cord(:left, 0.3), Cord(:right, 0.0))
+  Room {
+    slats: Slats(left.rail(), right.rail()),
+    twists: List.filled(slat_count, 0.25),
+    cords: [left, right],
+  }
 }
+
+pub fn Room.cord(self, side: Side) -> read Cord { @cords[Int(side)] }
+pub fn Room.hold_cord(edit self, side: Side, tassel: Point) { @cords[Int(side)].hold(tassel) }
+pub fn Room.let_go_of_cord(edit self, side: Side) { @cords[Int(side)].let_go() }
 
 pub fn Room.openings(self) -> List<Band> { bands.openings(@slats.blinds, @twists) }
 
@@ -44,7 +56,11 @@ pub fn Room.advance(edit self, seconds: F64) {
   }
 }
 
-fn Room.step(edit self) { @slats.step(130_000, 10_000, @step_fingers()) }
+fn Room.step(edit self) {
+  for edit cord in @cords { cord.step() }
+  presses = @step_fingers()
+  @slats.step(@cord(:left).rail(), @cord(:right).rail(), presses)
+}
 
 fn Room.step_fingers(edit self) -> List<Press> {
   var held = List<Press>(), plucked = replace(edit @taps, [])
