@@ -57,3 +57,16 @@ test "pulling the right cord hauls up the right end, which stays up" {
   expect not is_slat(tab, 0.0, 190.0) and is_slat(tab, 0.0, 201.0)
   expect is_slat(tab, -235.0, 119.0)
 }
+
+test "dragging the wand twists the slats shut, and a tap opens them again" {
+  tab = open_room()
+  press_at(tab, -214.0, 245.0)
+  point_at(tab, -80.0, 245.0)
+  tab.pointer_up()
+  wait(1s)
+  expect is_slat(tab, 200.0, 389.5) and is_slat(tab, 0.0, 199.5)
+  press_at(tab, -214.0, 245.0)
+  tab.pointer_up()
+  wait(1s)
+  expect not is_slat(tab, 200.0, 389.5) and not is_slat(tab, 0.0, 199.5)
+}

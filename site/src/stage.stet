@@ -24,13 +24,14 @@ pub view Stage() {
     on.mount={await animate(element)}
     on.pointerdown={if event.button == 0 { @hands.press(edit @room, event.id, place_of(event)) }}
     on.pointermove={move_pointer(event)}
-    on.pointerup={@hands.release(edit @room, event.id)}
+    on.pointerup={@hands.lift(edit @room, event.id)}
     on.pointercancel={@hands.release(edit @room, event.id)}
   ></canvas>
 }
 
 table cursor_over(target: Target) -> Literal {
   :cord(_) => "grab"
+  :wand    => "ew-resize"
   :slats   => "pointer"
   :nothing => "default"
 }

@@ -5,7 +5,7 @@ import ./camera { Camera }
 import ./color { hex }
 import ./interior
 import ./painter { Painter }
-import ./tackle { paint_cord }
+import ./tackle { paint_cord, paint_wand }
 import ./venetian { paint_blinds }
 
 // `density` is how many of the canvas's own pixels there are to a CSS pixel.
@@ -21,5 +21,6 @@ pub fn paint(pen: CanvasRenderingContext2D, camera: Camera, density: F64, room: 
   interior.paint_frame(painter)
   painter.under(hex(0xffffff)).fill(interior.glass(), hex(0x9fd0f0))
   paint_blinds(painter, room)
+  paint_wand(painter, room.wand)
   for cord in room.cords { paint_cord(painter, cord) }
 }

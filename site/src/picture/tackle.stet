@@ -2,8 +2,9 @@
 import browser
 import ../room/cord { Cord }
 import ../room/geometry { Point, point }
+import ../room/wand { Wand, wand_length, wand_top }
 import ./color { hex }
-import ./painter { Painter, curve, oval }
+import ./painter { Painter, box, curve, line, oval }
 import ./venetian { string }
 
 const brass = hex(0xf0a93c)
@@ -29,4 +30,24 @@ fn paint_tassel(painter: Painter, top: Point, lean: F64) {
   painter.fill_graded(bell, 2.0, -38.0, [brass, brass, brass * 0.72])
   painter.fill(oval(point(-4.0, -23.0), 2.2, 6.5, turn: -0.25), string, opacity: 0.6)
   painter.pen.restore()
+}
+
+pub fn paint_wand(painter: Painter, wand: Wand) {
+  tip = wand_top - point(0.0, wand_length)
+  rod = line([wand_top, tip + point(0.0, 20.0)])
+  painter.stroke(rod, shadow, 8.0, opacity: 0.45)
+  painter.stroke(rod, brass * 0.8, 5.5)
+  painter.fill(oval(wand_top, 5.0, 5.0), brass * 0.7)
+
+  // The grooves in the handle climb as it turns.
+  handle = box(tip.x - 8.0, tip.y, tip.x + 8.0, tip.y + 60.0, radius: 8.0)
+  painter.stroke(handle, shadow, 3.0, opacity: 0.45)
+  painter.fill(handle, brass)
+  climb = (wand.twist * 72.0).floor_mod(12.0)
+  painter.inside(handle, () => {
+    for groove in -1..=5 {
+      middle = tip + point(0.0, climb + 12.0 * F64(groove))
+      painter.stroke(line([middle - point(9.0, 5.0), middle + point(9.0, 5.0)]), brass * 0.62, 3.0)
+    }
+  })
 }

@@ -16,12 +16,12 @@ pub const string = hex(0xfff6e2)
 const ladder_x = half_width - 16.0
 
 pub fn paint_blinds(painter: Painter, room: Room) {
-  rail = rail_band(room.slats.blinds, room.twists[0])
+  rail = rail_band(room.slats.blinds, room.wand.twists[0])
   paint_band(painter, rail, enamel * 0.84)
   for slat in 0..slat_count {
     // A slat catches more light as it bows up, which makes its shiver easy to see.
     glint = (room.slats.bend(slat, last_station / 2) * 0.014).clamp(-0.12, 0.1)
-    face = slat_band(room.slats.blinds, slat, room.twists[slat])
+    face = slat_band(room.slats.blinds, slat, room.wand.twists[slat])
     paint_band(painter, face, enamel * (1.0 + glint))
   }
 

@@ -3,17 +3,24 @@ import ./cord { Side }
 import ./finger { is_on_slats }
 import ./geometry { Point }
 import ./room { Room }
+import ./wand { is_on_wand }
+
+// A pointer that has gone less far than this has only tapped.
+const tap_distance = 8.0
 
 // A press on nothing in particular is still a finger, since it may be dragged onto the slats.
-pub type Target = cord(Side) | slats | nothing
+pub type Target = cord(Side) | wand | slats | nothing
 
 pub fn target_at(room: Room, at: Point) -> Target {
   if room.cords.first_where(cord => cord.is_under(at)) is some(cord) { return :cord(cord.side) }
+  if is_on_wand(at) { return :wand }
   if is_on_slats(at, room.slats) { :slats } else { :nothing }
 }
 
-// A cord's tassel stays `offset` from the pointer, so it doesn't jump when it's grabbed.
-type Grip = finger | cord(side: Side, offset: Point)
+type Grip =
+  | finger
+  | cord(side: Side, offset: Point)  // The tassel stays `offset` from the pointer.
+  | wand(last: Point, traveled: F64)
 
 pub type Hands { grips: Map<Int, Grip> = Map() }
 
@@ -26,6 +33,7 @@ pub fn Hands.press(edit self, edit room: Room, id: Int, at: Point) {
       if @grips.any((_, grip) => grip is :cord(held, _) and held == side) { return }
       @grips[id] = :cord(side, room.cord(side).tassel() - at)
     }
+    :wand => @grips[id] = :wand(at, 0.0)
     :slats | :nothing => {
       room.put_finger(id, at)
       @grips[id] = :finger
@@ -33,12 +41,22 @@ pub fn Hands.press(edit self, edit room: Room, id: Int, at: Point) {
   }
 }
 
-pub fn Hands.drag(self, edit room: Room, id: Int, to: Point) {
+pub fn Hands.drag(edit self, edit room: Room, id: Int, to: Point) {
   grip = @grips.get(id) else return
   match grip {
     :finger => room.move_finger(id, to)
     :cord(side, offset) => room.hold_cord(side, to + offset)
+    :wand(last, traveled) => {
+      room.wand.roll(to - last)
+      @grips[id] = :wand(to, traveled + (to - last).length())
+    }
   }
+}
+
+// The pointer was lifted on purpose, which may complete a tap.
+pub fn Hands.lift(edit self, edit room: Room, id: Int) {
+  if @grips.get(id) is some(:wand(_, traveled)) and traveled < tap_distance { room.wand.flip() }
+  @release(edit room, id)
 }
 
 pub fn Hands.release(edit self, edit room: Room, id: Int) {
@@ -46,6 +64,7 @@ pub fn Hands.release(edit self, edit room: Room, id: Int) {
   match grip {
     :finger => room.lift_finger(id)
     :cord(side, _) => room.let_go_of_cord(side)
+    :wand(_, _) => {}
   }
 }
 

@@ -30,3 +30,22 @@ test "a pointer that has let go moves nothing" {
   room.advance(0.1)
   expect room.cord(:right).pull == 0.0 and room.fingers.is_empty()
 }
+
+test "a tap on the wand flips the slats, but a drag or an interrupted tap doesn't" {
+  var room = Room(), hands = Hands()
+  handle = point(-214.0, 240.0)
+  hands.press(edit room, 1, handle)
+  hands.release(edit room, 1)
+  expect room.wand.twist == 0.25
+
+  hands.press(edit room, 1, handle)
+  hands.drag(edit room, 1, handle + point(0.0, -65.0))
+  hands.lift(edit room, 1)
+  expect room.wand.twist == 0.75
+
+  for expected in [0.0, 1.0] {
+    hands.press(edit room, 1, handle)
+    hands.lift(edit room, 1)
+    expect room.wand.twist == expected
+  }
+}

@@ -1,14 +1,14 @@
 // Everything that moves, and how one part drives the next.
-import ../rules/column { slat_count }
 import ./bands { Band }
 import ./cord { Cord, Side }
 import ./finger { Finger, tap }
 import ./geometry { Point }
 import ./slats { Press, Slats, step_seconds }
+import ./wand { Wand }
 
 pub type Room {
   pub readonly slats: Slats,
-  pub readonly twists: List<F64>,
+  pub wand: Wand,
   pub readonly cords: [Cord; 2],
 
   // The fingers that are among the slats, by the number of the pointer that moves each.
@@ -21,18 +21,14 @@ pub type Room {
 // Someone has already left the blinds crooked.
 pub fn Room.new() -> Room {
   (left, right) = (Cord(:left, 0.3), Cord(:right, 0.0))
-  Room {
-    slats: Slats(left.rail(), right.rail()),
-    twists: List.filled(slat_count, 0.25),
-    cords: [left, right],
-  }
+  Room { slats: Slats(left.rail(), right.rail()), wand: Wand(0.25), cords: [left, right] }
 }
 
 pub fn Room.cord(self, side: Side) -> read Cord { @cords[Int(side)] }
 pub fn Room.hold_cord(edit self, side: Side, tassel: Point) { @cords[Int(side)].hold(tassel) }
 pub fn Room.let_go_of_cord(edit self, side: Side) { @cords[Int(side)].let_go() }
 
-pub fn Room.openings(self) -> List<Band> { bands.openings(@slats.blinds, @twists) }
+pub fn Room.openings(self) -> List<Band> { bands.openings(@slats.blinds, @wand.twists) }
 
 pub fn Room.put_finger(edit self, id: Int, at: Point) {
   @fingers[id] = Finger(at, @slats)
@@ -58,6 +54,7 @@ pub fn Room.advance(edit self, seconds: F64) {
 
 fn Room.step(edit self) {
   for edit cord in @cords { cord.step() }
+  @wand.step()
   presses = @step_fingers()
   @slats.step(@cord(:left).rail(), @cord(:right).rail(), presses)
 }
