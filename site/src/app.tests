@@ -1,6 +1,6 @@
 import test_tabs
 import test_tabs { wait }
-import ./helpers { canvas, is_shivering, is_slat, open_room, point_at, press_at }
+import ./helpers { canvas, is_shivering, is_slat, is_sunlit, open_room, point_at, press_at }
 
 with test_tabs
 
@@ -69,4 +69,16 @@ test "dragging the wand twists the slats shut, and a tap opens them again" {
   tab.pointer_up()
   wait(1s)
   expect not is_slat(tab, 200.0, 389.5) and not is_slat(tab, 0.0, 199.5)
+}
+
+// At ten in the morning, light from a height of y lands (y + 105) * 1.06 from the wall, and 0.31
+// times that to the right.
+test "each gap throws a stripe on the floor, and each slat a shadow" {
+  tab = open_room()
+  expect is_sunlit(tab, 300.0, 484.5) and is_sunlit(tab, 300.0, 504.5)
+  expect not is_sunlit(tab, 300.0, 494.5)
+
+  // The stripes end where the window does.
+  expect is_sunlit(tab, 405.0, 484.5) and not is_sunlit(tab, 435.0, 484.5)
+  expect is_sunlit(tab, -105.0, 484.5) and not is_sunlit(tab, -135.0, 484.5)
 }

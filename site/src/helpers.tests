@@ -39,3 +39,9 @@ pub fn is_shivering(tab: BrowserTab, x: F64, y: F64) -> Bool {
     (color(tab, x, y + 4.0 * F64(step)).b - before[step].b).abs() > 25
   }
 }
+
+// Whether the sun falls on the floor here. The eye is 385 above the floor, and 1400 from the wall.
+pub fn is_sunlit(tab: BrowserTab, x: F64, depth: F64) -> Bool {
+  scale = 1400.0 / (1400.0 - depth)
+  color(tab, x * scale, 280.0 - 385.0 * scale).g > 120
+}

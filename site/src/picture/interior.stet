@@ -1,14 +1,13 @@
-// The parts of the room that stay put: the wall, the floor, the rug and the window's frame.
+// The parts of the room that stay put: the wall, the floor and the window's frame.
 import browser
-import math { tau }
 import ../room/bands { glass_bottom }
-import ../room/geometry { floor_y, half_width, head_y, point, scatter }
+import ../room/geometry { floor_y, half_width, head_y, scatter }
 import ./color { hex }
 import ./painter { Painter, box, line }
 
 const wallpaper = hex(0x4c7773)
 const woodwork = hex(0xe9dfca)
-const oak = hex(0xb07c4f)
+const oak = hex(0x9c6b48)
 const black = hex(0x000000)
 
 const board_width = 78.0
@@ -48,7 +47,6 @@ pub fn paint_floor(painter: Painter) {
   count = (half / board_width).ceil().to_int_clamped(0, 100) + 4
   painter.fill(box(-half, -4000.0, half, floor_y), oak * 0.6)
   for board in -count..count { paint_board(painter, board) }
-  paint_rug(painter)
 }
 
 // A floorboard is two planks of slightly different colors, end to end.
@@ -61,21 +59,4 @@ fn paint_board(painter: Painter, board: Int) {
     plank = line(corners.map(((x, depth)) => painter.camera.on_floor(x, depth)))
     painter.fill(plank, oak * (0.92 + 0.14 * scatter(board * 2 + index + 300)))
   }
-}
-
-// A braided rug, which is drawn from its outer ring inward.
-fn paint_rug(painter: Painter) {
-  (blue, pale) = (hex(0x62799a), hex(0x9aa3ad))
-  painter.fill(rug_ring(painter, -4.0), black, opacity: 0.22)
-  for ring, color in [blue * 0.85, pale, blue, blue * 1.07, blue, blue * 1.07, blue, blue * 1.07] {
-    painter.fill(rug_ring(painter, F64(ring) * (10.0 + 2.0 * F64(ring))), color)
-  }
-}
-
-fn rug_ring(painter: Painter, inset: F64) -> Path2D {
-  line(List.filled_by(64, index => {
-    angle = F64(index) * tau / 64.0
-    around = point((370.0 - inset) * angle.cos(), (205.0 - inset) * angle.sin())
-    painter.camera.on_floor(around.x, 315.0 + around.y)
-  }))
 }

@@ -4,7 +4,9 @@ import ../room/room { Room }
 import ./camera { Camera }
 import ./color { hex }
 import ./interior
+import ./lighting { Lighting }
 import ./painter { Painter }
+import ./sunlight { paint_floor_light, stripes_of }
 import ./tackle { paint_cord, paint_wand }
 import ./venetian { paint_blinds }
 
@@ -15,12 +17,20 @@ pub fn paint(pen: CanvasRenderingContext2D, camera: Camera, density: F64, room: 
   pen.line_cap = :round
   pen.line_join = :round
 
-  painter = Painter { pen, camera, ambient: hex(0xc0b8b8) }
+  openings = room.openings()
+  lighting = Lighting.of(room.sun(), openings)
+  stripes = stripes_of(room.sun(), openings)
+  painter = Painter { pen, camera, ambient: lighting.ambient }
+
   interior.paint_wall(painter)
   interior.paint_floor(painter)
+  paint_floor_light(painter, stripes, lighting)
   interior.paint_frame(painter)
   painter.under(hex(0xffffff)).fill(interior.glass(), hex(0x9fd0f0))
-  paint_blinds(painter, room)
-  paint_wand(painter, room.wand)
-  for cord in room.cords { paint_cord(painter, cord) }
+  paint_blinds(painter.under(lighting.on_slats()), room)
+
+  // These are kept bright enough to find in the dark.
+  tackle_painter = painter.under(lighting.ambient.mixed(hex(0xffffff), 0.55))
+  paint_wand(tackle_painter, room.wand)
+  for cord in room.cords { paint_cord(tackle_painter, cord) }
 }

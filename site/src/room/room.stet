@@ -1,6 +1,7 @@
 // Everything that moves, and how one part drives the next.
 import ./bands { Band }
 import ./cord { Cord, Side }
+import ./day { Sun }
 import ./finger { Finger, tap }
 import ./geometry { Point }
 import ./slats { Press, Slats, step_seconds }
@@ -9,6 +10,7 @@ import ./wand { Wand }
 pub type Room {
   pub readonly slats: Slats,
   pub wand: Wand,
+  pub hour: F64 = 10.0,
   pub readonly cords: [Cord; 2],
 
   // The fingers that are among the slats, by the number of the pointer that moves each.
@@ -28,6 +30,7 @@ pub fn Room.cord(self, side: Side) -> read Cord { @cords[Int(side)] }
 pub fn Room.hold_cord(edit self, side: Side, tassel: Point) { @cords[Int(side)].hold(tassel) }
 pub fn Room.let_go_of_cord(edit self, side: Side) { @cords[Int(side)].let_go() }
 
+pub fn Room.sun(self) -> Sun { Sun.at(@hour) }
 pub fn Room.openings(self) -> List<Band> { bands.openings(@slats.blinds, @wand.twists) }
 
 pub fn Room.put_finger(edit self, id: Int, at: Point) {
@@ -53,6 +56,7 @@ pub fn Room.advance(edit self, seconds: F64) {
 }
 
 fn Room.step(edit self) {
+  @hour = day.later(@hour, step_seconds)
   for edit cord in @cords { cord.step() }
   @wand.step()
   presses = @step_fingers()
