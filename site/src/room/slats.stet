@@ -48,19 +48,20 @@ pub fn Slats.bend(self, slat: Int, station: Int) -> F64 {
 
 // Moves on by one step, with the rail's ends at these heights.
 pub fn Slats.step(edit self, left: Lift, right: Lift, presses: [Press]) {
-  @speeds = List.filled_by(station_count, station => {
+  var speeds = List.filled_by(station_count, station => {
     List.filled_by(slat_count, slat => @next_speed(slat, station))
   })
 
   var wishes = List.filled_by(station_count, station => {
     List.filled_by(slat_count, slat => {
-      microns(@y(slat, station) + @speeds[station][slat] * step_seconds)
+      microns(@y(slat, station) + speeds[station][slat] * step_seconds)
     })
   })
 
-  for press in presses { @hold(edit wishes, press) }
+  for press in presses { @hold(press, edit wishes, edit speeds) }
   @blinds = Blinds.arranged(left, right, wishes)
-  @rebound(wishes)
+  @rebound(wishes, edit speeds)
+  @speeds = speeds
 }
 
 fn Slats.next_speed(self, slat: Int, station: Int) -> F64 {
@@ -73,7 +74,7 @@ fn Slats.next_speed(self, slat: Int, station: Int) -> F64 {
 }
 
 // Keeps the pressed slat out of the dent, along with any others that it runs into.
-fn Slats.hold(edit self, edit wishes: List<List<Int>>, press: Press) {
+fn Slats.hold(self, press: Press, edit wishes: List<List<Int>>, edit speeds: List<List<F64>>) {
   (sign, pushed) = match press.direction {
     :up => (1, slat_count - press.slat)
     :down => (-1, press.slat + 1)
@@ -89,7 +90,7 @@ fn Slats.hold(edit self, edit wishes: List<List<Int>>, press: Press) {
       limit = edge + sign * count * thickness
       if sign * wishes[station][slat] < sign * limit {
         wishes[station][slat] = limit
-        @speeds[station][slat] = 0.0
+        speeds[station][slat] = 0.0
       }
     }
   }
@@ -103,12 +104,12 @@ fn dent(x: F64, middle: F64) -> F64 {
 }
 
 // A slat that didn't get its wish has hit something, and takes the speed of the blow.
-fn Slats.rebound(edit self, wishes: [List<Int>]) {
+fn Slats.rebound(self, wishes: [List<Int>], edit speeds: List<List<F64>>) {
   for station in 1..last_station {
     for slat in 0..slat_count {
       shove = millimeters(@blinds.columns[station].heights[slat] - wishes[station][slat])
-      speed = @speeds[station][slat] + shove / step_seconds
-      @speeds[station][slat] = speed.clamp(-top_speed, top_speed)
+      speed = speeds[station][slat] + shove / step_seconds
+      speeds[station][slat] = speed.clamp(-top_speed, top_speed)
     }
   }
 }

@@ -1,7 +1,7 @@
 // The wand that twists the slats. A twist runs from 0 for open to 1 for shut.
 import ../rules/column { slat_count }
 import ./bands { head_rail_bottom }
-import ./geometry { Point, point }
+import ./geometry { Point, mix, point }
 import ./slats { step_seconds }
 
 pub const wand_top = point(-214.0, head_rail_bottom + 6.0)
@@ -36,12 +36,10 @@ pub fn Wand.flip(edit self) {
 }
 
 pub fn Wand.step(edit self) {
-  var leader = @twist
-  for slat in reverse 0..slat_count {
-    rate = if slat == slat_count - 1 { 16.0 } else { 80.0 }
-    @twists[slat] += (leader - @twists[slat]) * rate * step_seconds
-    leader = @twists[slat]
-  }
+  @twists = List.filled_by(slat_count, slat => {
+    (leader, rate) = if slat == slat_count - 1 { (@twist, 16.0) } else { (@twists[slat + 1], 80.0) }
+    mix(@twists[slat], leader, rate * step_seconds)
+  })
 }
 
 test "a twist reaches the top slat first, and the bottom one within a second" {
