@@ -1,22 +1,31 @@
 // Everything that moves, and how one part drives the next.
 import ./bands { Band }
+import ./cat { Cat, Mood, glance_seconds }
 import ./cord { Cord, Side }
 import ./day { Sun }
 import ./finger { Finger, tap }
 import ./geometry { Point }
 import ./slats { Press, Slats, step_seconds }
+import ./sunshine
 import ./wand { Wand }
+
+// The cat starts in the shade, so it's soon seen to move.
+const first_patch = 34
+
+const steps_per_glance = (glance_seconds / step_seconds).round().to_int_clamped()
 
 pub type Room {
   pub readonly slats: Slats,
   pub wand: Wand,
   pub hour: F64 = 10.0,
+  pub readonly cat: Cat = Cat(first_patch),
   pub readonly cords: [Cord; 2],
 
   // The fingers that are among the slats, by the number of the pointer that moves each.
   pub readonly fingers: Map<Int, Finger> = Map(),
 
-  taps: List<Press> = [],    // These are waiting for the next step.
+  taps: List<Press> = [],  // These are waiting for the next step.
+  steps_taken: Int = 0,
   spare_seconds: F64 = 0.0,  // This is time that has passed, but not enough of it for a step.
 }
 
@@ -31,6 +40,7 @@ pub fn Room.hold_cord(edit self, side: Side, tassel: Point) { @cords[Int(side)].
 pub fn Room.let_go_of_cord(edit self, side: Side) { @cords[Int(side)].let_go() }
 
 pub fn Room.sun(self) -> Sun { Sun.at(@hour) }
+pub fn Room.mood(self) -> Mood { @cat.mood(day.is_daytime(@hour)) }
 pub fn Room.openings(self) -> List<Band> { bands.openings(@slats.blinds, @wand.twists) }
 
 pub fn Room.put_finger(edit self, id: Int, at: Point) {
@@ -61,6 +71,8 @@ fn Room.step(edit self) {
   @wand.step()
   presses = @step_fingers()
   @slats.step(@cord(:left).rail(), @cord(:right).rail(), presses)
+  @steps_taken += 1
+  if @steps_taken % steps_per_glance == 0 { @cat.glance(sunshine.measure(@sun(), @openings())) }
 }
 
 fn Room.step_fingers(edit self) -> List<Press> {
@@ -72,5 +84,6 @@ fn Room.step_fingers(edit self) -> List<Press> {
   }
 
   @fingers.retain((_, finger) => not finger.is_gone())
+  if not plucked.is_empty() { @cat.disturb() }
   held + plucked
 }

@@ -1,0 +1,38 @@
+import ./geometry { point }
+
+test "in a dark room, the cat goes to the light from a peephole" {
+  var room = Room()
+  room.hour = 13.0
+  room.wand.twist_to(1.0)
+  room.hold_cord(:left, point(0.0, 900.0))
+  room.advance(4.0)
+  expect room.mood() == :sulking
+
+  // This light lands 320 from the wall, and 131 to the right.
+  room.put_finger(1, point(131.0, 237.0))
+  room.advance(2.5)
+  expect room.cat.choice.patch == first_patch
+  room.advance(1.0)
+  expect room.cat.choice.patch == 29
+}
+
+test "strumming wakes the cat, but a flicker in a dark room doesn't move it" {
+  var room = Room()
+  room.wand.twist_to(1.0)
+  room.hold_cord(:left, point(0.0, 900.0))
+  room.advance(3.0)
+  for _ in 0..6 {
+    room.put_finger(1, point(0.0, 420.0))
+    room.move_finger(1, point(0.0, 10.0))
+    room.lift_finger(1)
+    room.advance(1.0)
+  }
+
+  expect room.cat.choice.patch == first_patch and room.mood() == :watchful
+}
+
+test "the cat leaves the shade for the patch under the raised corner" {
+  var room = Room()
+  room.advance(8.0)
+  expect room.cat.spot().x < 0.0 and room.cat.spot().depth == 140.0 and room.cat.sunshine > 85
+}
