@@ -1,6 +1,8 @@
 import test_tabs
 import test_tabs { wait }
-import ./helpers { canvas, is_shivering, is_slat, is_sunlit, open_room, point_at, press_at }
+import ./helpers {
+  canvas, color, is_cat, is_shivering, is_slat, is_sunlit, open_room, point_at, press_at,
+}
 
 with test_tabs
 
@@ -52,10 +54,10 @@ test "pulling the right cord hauls up the right end, which stays up" {
   point_at(tab, 300.0, 300.0)
   wait(2s)
 
-  // The rail now runs from 110 on the left to 300 on the right.
+  // The rail now runs from 55 on the left to 300 on the right.
   expect not is_slat(tab, 235.0, 247.0) and is_slat(tab, 235.0, 284.0)
-  expect not is_slat(tab, 0.0, 190.0) and is_slat(tab, 0.0, 201.0)
-  expect is_slat(tab, -235.0, 119.0)
+  expect not is_slat(tab, 0.0, 162.0) and is_slat(tab, 0.0, 173.0)
+  expect is_slat(tab, -235.0, 67.0)
 }
 
 test "dragging the wand twists the slats shut, and a tap opens them again" {
@@ -81,4 +83,19 @@ test "each gap throws a stripe on the floor, and each slat a shadow" {
   // The stripes end where the window does.
   expect is_sunlit(tab, 405.0, 484.5) and not is_sunlit(tab, 435.0, 484.5)
   expect is_sunlit(tab, -105.0, 484.5) and not is_sunlit(tab, -135.0, 484.5)
+}
+
+test "the cat is drawn in stripes, until it walks off to the sun under the raised blinds" {
+  tab = open_room()
+  expect is_cat(tab, 66.0, 320.0) and not is_cat(tab, -102.0, 140.0)
+  flank = List.filled_by(8, step => color(tab, 55.0, -195.0 + 2.0 * F64(step)).r)
+  expect (flank.max() else 0) - (flank.min() else 0) > 60
+
+  press_at(tab, -285.0, 310.0)
+  point_at(tab, -285.0, 240.0)
+  tab.pointer_up()
+  wait(2s)
+  expect is_cat(tab, 66.0, 320.0)
+  wait(5s)
+  expect not is_cat(tab, 66.0, 320.0) and is_cat(tab, -102.0, 140.0)
 }

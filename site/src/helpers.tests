@@ -45,3 +45,10 @@ pub fn is_sunlit(tab: BrowserTab, x: F64, depth: F64) -> Bool {
   scale = 1400.0 / (1400.0 - depth)
   color(tab, x * scale, 280.0 - 385.0 * scale).g > 120
 }
+
+// Whether the cat is lying here. Its fur is much bluer than the floor, in sun or shade.
+pub fn is_cat(tab: BrowserTab, x: F64, depth: F64) -> Bool {
+  scale = 1400.0 / (1400.0 - depth)
+  found = color(tab, x * scale, 280.0 - 367.0 * scale)
+  found.b * 100 > found.r * 70
+}

@@ -7,7 +7,7 @@ import ./painter { Painter, box, line }
 
 const wallpaper = hex(0x4c7773)
 const woodwork = hex(0xe9dfca)
-const oak = hex(0x9c6b48)
+const oak = hex(0x9a7450)
 const black = hex(0x000000)
 
 const board_width = 78.0

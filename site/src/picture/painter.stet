@@ -1,7 +1,7 @@
 // A canvas's pen, with the few shapes that the picture is made of.
 import browser
-import math { tau }
-import ../room/geometry { Point }
+import math { pi, tau }
+import ../room/geometry { Point, mix }
 import ./camera { Camera }
 import ./color { Color }
 
@@ -58,6 +58,15 @@ pub fn Painter.inside(self, shape: Path2D, paint: fn()) {
   @pen.restore()
 }
 
+pub fn Painter.outside(self, shape: Path2D, paint: fn()) {
+  rest = box(-1e5, -1e5, 1e5, 1e5)
+  rest.add_path(shape)
+  @pen.save()
+  @pen.clip(rest, :evenodd)
+  paint()
+  @pen.restore()
+}
+
 pub fn box(left: F64, bottom: F64, right: F64, top: F64, radius: F64 = 0.0) -> Path2D {
   shape = Path2D()
   shape.round_rect(left, bottom, right - left, top - bottom, radius)
@@ -81,5 +90,24 @@ pub fn curve(from: Point, bend: Point, to: Point) -> Path2D {
   shape = Path2D()
   shape.move_to(from.x, from.y)
   shape.quadratic_curve_to(bend.x, bend.y, to.x, to.y)
+  shape
+}
+
+// A solid curve with round ends, whose radius changes along it.
+pub fn sausage(from: Point, bend: Point, to: Point, from_radius: F64, to_radius: F64) -> Path2D {
+  shape = Path2D()
+  var last = from, last_radius = from_radius
+  for piece in 1..=8 {
+    share = F64(piece) / 8.0
+    next = from * (1.0 - share).powi(2) + bend * (2.0 * share * (1.0 - share)) + to * share.powi(2)
+    radius = mix(from_radius, to_radius, share)
+    side = (next.y - last.y).atan2(next.x - last.x) + pi / 2.0
+    shape.move_to(last.x + last_radius * side.cos(), last.y + last_radius * side.sin())
+    shape.arc(last.x, last.y, last_radius, side, side + pi)
+    shape.arc(next.x, next.y, radius, side + pi, side + tau)
+    last = next
+    last_radius = radius
+  }
+
   shape
 }

@@ -2,6 +2,7 @@
 import browser
 import ../room/room { Room }
 import ./camera { Camera }
+import ./cat { cat_shadow, paint_cat }
 import ./color { hex }
 import ./interior
 import ./lighting { Lighting }
@@ -24,7 +25,7 @@ pub fn paint(pen: CanvasRenderingContext2D, camera: Camera, density: F64, room: 
 
   interior.paint_wall(painter)
   interior.paint_floor(painter)
-  paint_floor_light(painter, stripes, lighting)
+  painter.outside(cat_shadow(painter, room), () => paint_floor_light(painter, stripes, lighting))
   interior.paint_frame(painter)
   painter.under(hex(0xffffff)).fill(interior.glass(), hex(0x9fd0f0))
   paint_blinds(painter.under(lighting.on_slats()), room)
@@ -33,4 +34,5 @@ pub fn paint(pen: CanvasRenderingContext2D, camera: Camera, density: F64, room: 
   tackle_painter = painter.under(lighting.ambient.mixed(hex(0xffffff), 0.55))
   paint_wand(tackle_painter, room.wand)
   for cord in room.cords { paint_cord(tackle_painter, cord) }
+  paint_cat(painter, room, stripes, lighting)
 }

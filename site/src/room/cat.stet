@@ -26,10 +26,10 @@ pub type Cat {
   pub readonly sunshine: Percent = 0,
 
   // Its fur warms and cools gradually, so a flicker doesn't change its mood.
-  warmth: F64 = 0.0,
+  warmth: F64 = 50.0,
 
   pub readonly faces_left: Bool = false,
-  calm_seconds: F64 = 0.0,
+  calm_seconds: F64 = wakeful_seconds,
 }
 
 pub fn Cat.new(patch: Patch) -> Cat { Cat { choice: Choice(patch) } }

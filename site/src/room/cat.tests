@@ -17,7 +17,7 @@ test "the cat notices a better patch, stretches, walks there and falls asleep" {
     if moods.last() != cat.mood(true) { moods.push(cat.mood(true)) }
   }
 
-  expect moods == [:watchful, :tempted, :stretching, :walking, :watchful, :basking]
+  expect moods == [:dozing, :tempted, :stretching, :walking, :watchful, :basking]
   expect cat.spot() == spot_of(23) and cat.sunshine == 100
 }
 

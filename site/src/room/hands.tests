@@ -8,7 +8,7 @@ test "each cord lifts its own end of the rail, even with both held at once" {
   hands.drag(edit room, 1, left + point(0.0, 29.0))
   hands.drag(edit room, 2, right + point(10.0, -170.0))
   room.advance(2.0)
-  expect room.slats.blinds.left().rail == 81_400 and room.slats.blinds.right().rail == 200_000
+  expect room.slats.blinds.left().rail == 26_200 and room.slats.blinds.right().rail == 200_000
 }
 
 test "a second hand on a cord doesn't fight the first" {

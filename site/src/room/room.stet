@@ -5,12 +5,13 @@ import ./cord { Cord, Side }
 import ./day { Sun }
 import ./finger { Finger, tap }
 import ./geometry { Point }
+import ./pose { Figure }
 import ./slats { Press, Slats, step_seconds }
 import ./sunshine
 import ./wand { Wand }
 
-// The cat starts in the shade, so it's soon seen to move.
-const first_patch = 34
+// The cat starts out asleep in the stripes.
+const first_patch = 28
 
 const steps_per_glance = (glance_seconds / step_seconds).round().to_int_clamped()
 
@@ -19,6 +20,7 @@ pub type Room {
   pub wand: Wand,
   pub hour: F64 = 10.0,
   pub readonly cat: Cat = Cat(first_patch),
+  pub readonly figure: Figure = Figure {},
   pub readonly cords: [Cord; 2],
 
   // The fingers that are among the slats, by the number of the pointer that moves each.
@@ -31,7 +33,7 @@ pub type Room {
 
 // Someone has already left the blinds crooked.
 pub fn Room.new() -> Room {
-  (left, right) = (Cord(:left, 0.3), Cord(:right, 0.0))
+  (left, right) = (Cord(:left, 0.15), Cord(:right, 0.0))
   Room { slats: Slats(left.rail(), right.rail()), wand: Wand(0.25), cords: [left, right] }
 }
 
@@ -39,6 +41,7 @@ pub fn Room.cord(self, side: Side) -> read Cord { @cords[Int(side)] }
 pub fn Room.hold_cord(edit self, side: Side, tassel: Point) { @cords[Int(side)].hold(tassel) }
 pub fn Room.let_go_of_cord(edit self, side: Side) { @cords[Int(side)].let_go() }
 
+pub fn Room.seconds(self) -> F64 { F64(@steps_taken) * step_seconds }
 pub fn Room.sun(self) -> Sun { Sun.at(@hour) }
 pub fn Room.mood(self) -> Mood { @cat.mood(day.is_daytime(@hour)) }
 pub fn Room.openings(self) -> List<Band> { bands.openings(@slats.blinds, @wand.twists) }
@@ -71,6 +74,7 @@ fn Room.step(edit self) {
   @wand.step()
   presses = @step_fingers()
   @slats.step(@cord(:left).rail(), @cord(:right).rail(), presses)
+  @figure.follow(@cat, @mood(), step_seconds)
   @steps_taken += 1
   if @steps_taken % steps_per_glance == 0 { @cat.glance(sunshine.measure(@sun(), @openings())) }
 }

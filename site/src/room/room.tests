@@ -8,12 +8,12 @@ test "in a dark room, the cat goes to the light from a peephole" {
   room.advance(4.0)
   expect room.mood() == :sulking
 
-  // This light lands 320 from the wall, and 131 to the right.
-  room.put_finger(1, point(131.0, 237.0))
+  // This light lands 320 from the wall, and 131 to the left.
+  room.put_finger(1, point(-131.0, 237.0))
   room.advance(2.5)
   expect room.cat.choice.patch == first_patch
   room.advance(1.0)
-  expect room.cat.choice.patch == 29
+  expect room.cat.choice.patch == 25
 }
 
 test "strumming wakes the cat, but a flicker in a dark room doesn't move it" {
@@ -31,8 +31,11 @@ test "strumming wakes the cat, but a flicker in a dark room doesn't move it" {
   expect room.cat.choice.patch == first_patch and room.mood() == :watchful
 }
 
-test "the cat leaves the shade for the patch under the raised corner" {
+test "the cat leaves its stripes for the full sun under a raised corner" {
   var room = Room()
+  room.advance(4.0)
+  expect room.cat.choice.patch == first_patch and room.mood() == :dozing
+  room.hold_cord(:left, point(-285.0, 260.0))
   room.advance(8.0)
   expect room.cat.spot().x < 0.0 and room.cat.spot().depth == 140.0 and room.cat.sunshine > 85
 }
