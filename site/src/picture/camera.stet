@@ -27,10 +27,11 @@ pub fn Camera.point_under(self, x: F64, y: F64) -> Point {
 // How much bigger a thing looks at this depth than it would on the wall.
 pub fn magnification(depth: F64) -> F64 { eye_distance / (eye_distance - depth) }
 
+pub fn Camera.eye(self) -> Point { point(0.0, eye_y) }
+
 // Where a point that's `depth` from the wall appears.
 pub fn Camera.project(self, at: Point, depth: F64) -> Point {
-  eye = point(0.0, eye_y)
-  eye + (at - eye) * magnification(depth)
+  @eye() + (at - @eye()) * magnification(depth)
 }
 
 pub fn Camera.on_floor(self, x: F64, depth: F64) -> Point { @project(point(x, floor_y), depth) }

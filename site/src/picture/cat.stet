@@ -11,11 +11,10 @@ import ./lighting { Lighting }
 import ./painter { Painter, oval }
 import ./sunlight { shine_on, stripes_shape }
 
-const fur_shine = 0.55
-
 pub fn paint_cat(painter: Painter, room: Room, stripes: [List<Spot>], lighting: Lighting) {
   (pen, spot, pose) = (painter.pen, room.cat.spot(), room.figure.pose)
   (foot, scale) = (painter.camera.on_floor(spot.x, spot.depth), magnification(spot.depth))
+  strength = 0.58 * room.sun().clearness(spot.x)
   pen.save()
   pen.transform(scale, 0, 0, scale, foot.x, foot.y)
   painter.glow(point(0.0, -1.0), point(88.0, 15.0), hex(0x140c08), 0.6)
@@ -23,7 +22,7 @@ pub fn paint_cat(painter: Painter, room: Room, stripes: [List<Spot>], lighting: 
   back = turned((pose.hip + pose.chest) / 2.0, room.figure.facing)
   painter.inside(paint_body(painter, room.figure, room.seconds()), () => {
     shape = stripes_shape(stripes, landing => draped(landing, spot, back, 62.0))
-    shine_on(painter, shape, lighting, strength: fur_shine)
+    shine_on(painter, shape, lighting, strength)
   })
 
   head = turned(pose.head, room.figure.facing)
@@ -32,7 +31,7 @@ pub fn paint_cat(painter: Painter, room: Room, stripes: [List<Spot>], lighting: 
   painter.inside(paint_head(painter), () => {
     pen.rotate(-pose.head_tilt * room.figure.facing)
     shape = stripes_shape(stripes, landing => draped(landing, spot, head, 30.0) - head)
-    shine_on(painter, shape, lighting, strength: fur_shine)
+    shine_on(painter, shape, lighting, strength)
   })
 
   paint_features(painter, pose, room.seconds())

@@ -16,7 +16,8 @@ pub fn Lighting.of(sun: Sun, openings: [Band]) -> Lighting {
   direct = color * sun.brightness()
 
   // Some light glows through the slats even when they're shut.
-  Lighting { ambient: darkness + direct * (0.1 + 0.42 * openness(openings).sqrt()), direct }
+  scattered = 0.1 + 0.44 * openness(openings).sqrt() * (0.8 + 0.2 * sun.clearness(0.0))
+  Lighting { ambient: darkness + direct * scattered, direct }
 }
 
 // The slats have the daylight right behind them.

@@ -25,7 +25,10 @@ pub fn paint(pen: CanvasRenderingContext2D, camera: Camera, density: F64, room: 
 
   interior.paint_wall(painter)
   interior.paint_floor(painter)
-  painter.outside(cat_shadow(painter, room), () => paint_floor_light(painter, stripes, lighting))
+  painter.outside(
+    cat_shadow(painter, room),
+    () => paint_floor_light(painter, stripes, lighting, room.sun()),
+  )
   interior.paint_frame(painter)
   painter.under(hex(0xffffff)).fill(interior.glass(), hex(0x9fd0f0))
   paint_blinds(painter.under(lighting.on_slats()), room)

@@ -39,3 +39,16 @@ test "the cat leaves its stripes for the full sun under a raised corner" {
   room.advance(8.0)
   expect room.cat.spot().x < 0.0 and room.cat.spot().depth == 140.0 and room.cat.sunshine > 85
 }
+
+test "left alone, the cat keeps moving as the clouds go over, and is mostly in the sun" {
+  set_time_limit(120s)
+  var room = Room(), moves = 0, sunny_seconds = 0
+  for _ in 0..75 {
+    before = room.cat.choice.patch
+    room.advance(1.0)
+    if room.cat.choice.patch != before { moves += 1 }
+    if room.cat.sunshine >= 40 { sunny_seconds += 1 }
+  }
+
+  expect 3 <= moves <= 10 and sunny_seconds >= 60
+}

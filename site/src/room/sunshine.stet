@@ -17,7 +17,8 @@ pub fn spot_of(patch: Patch) -> Spot {
 
 pub fn measure(sun: Sun, openings: [Band]) -> Sunshine {
   List.filled_by(patch_count, patch => {
-    share = lit_share(spot_of(patch), sun, openings) * sun.warmth()
+    spot = spot_of(patch)
+    share = lit_share(spot, sun, openings) * sun.warmth() * sun.clearness(spot.x)
     Percent((share * 100.0).round().to_int_clamped(0, 100))
   })
 }

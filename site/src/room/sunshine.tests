@@ -32,6 +32,11 @@ test "crooked blinds warm the side that's raised" {
   expect sunshine[13] == 100 and sunshine[19] == 0
 }
 
+test "a cloud takes three quarters of the sun from the patches under its middle" {
+  sunshine = sunshine_at(13.75, 368_000, 368_000, 0.0)
+  expect [24, 27].map(patch => sunshine[patch]) == [70, 25]
+}
+
 // This counts rays one at a time, with no sums of overlaps.
 test "a patch's sunshine is the share of its rays that get through" (
   left: Lift,
@@ -39,7 +44,7 @@ test "a patch's sunshine is the share of its rays that get through" (
   patch: Patch,
   twist: Percent,
 ) {
-  sun = Sun.at(11.0)
+  sun = Sun { ..Sun.at(11.0), cloud_x: 2000.0 }
   bands = openings(Blinds.straight(left, right), List.filled(slat_count, F64(twist) / 100.0))
   middle = sun.source(spot_of(patch))
   var through = 0
