@@ -18,10 +18,10 @@ pub fn color(tab: BrowserTab, x: F64, y: F64) -> TestColor {
   tab.color_at(canvas, 700.0 + x, 520.0 - y)
 }
 
-// The slats are cream, and the sky behind them is blue.
+// The slats are cream, and all that's behind them is blue, green or nearly white.
 pub fn is_slat(tab: BrowserTab, x: F64, y: F64) -> Bool {
   found = color(tab, x, y)
-  found.r > found.b
+  found.r > found.b + 15 and found.b < 200
 }
 
 pub fn point_at(tab: BrowserTab, x: F64, y: F64) { tab.point_at(canvas, 700.0 + x, 520.0 - y) }

@@ -3,7 +3,7 @@ import browser
 import ../room/geometry { point }
 import ../room/pose { Pose }
 import ./cat_body { fur, white_fur }
-import ./color { hex }
+import ./color { hex, white }
 import ./painter { Painter, curve, line, oval }
 
 const pink = hex(0xe89a9a)
@@ -59,7 +59,7 @@ fn paint_eye(painter: Painter, x: F64, openness: F64) {
   painter.inside(eye, () => {
     painter.under(hex(0xe0e0e0)).fill(eye, iris)
     painter.fill(oval(point(x, 2.5), 1.4 + 2.4 * openness, 5.2), ink)
-    painter.under(hex(0xffffff)).fill(oval(point(x + 1.8, 4.6), 1.3, 1.3), white_fur)
+    painter.under(white).fill(oval(point(x + 1.8, 4.6), 1.3, 1.3), white_fur)
     painter.fill(oval(point(x, lid + 20.0), 40.0, 20.0), fur * 0.94)
     painter.stroke(line([point(x - 7.0, lid), point(x + 7.0, lid)]), ink, 1.3)
   })

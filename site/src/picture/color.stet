@@ -2,6 +2,8 @@
 pub data Color { red: F64, green: F64, blue: F64 }
 pub Color is vector
 
+pub const white = hex(0xffffff)
+
 pub fn hex(code: u32) -> Color {
   Color { red: F64(code >> 16), green: F64((code >> 8) & 255), blue: F64(code & 255) } / 255.0
 }

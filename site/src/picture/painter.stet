@@ -50,6 +50,14 @@ pub fn Painter.glow(self, middle: Point, radius: Point, color: Color, opacity: F
   @pen.restore()
 }
 
+// Runs `paint` with its origin and its size changed.
+pub fn Painter.placed(self, origin: Point, scale: F64, paint: fn()) {
+  @pen.save()
+  @pen.transform(scale, 0, 0, scale, origin.x, origin.y)
+  paint()
+  @pen.restore()
+}
+
 // Keeps all that `paint` draws inside the shape.
 pub fn Painter.inside(self, shape: Path2D, paint: fn()) {
   @pen.save()

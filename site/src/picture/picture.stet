@@ -3,10 +3,11 @@ import browser
 import ../room/room { Room }
 import ./camera { Camera }
 import ./cat { cat_shadow, paint_cat }
-import ./color { hex }
+import ./color { white }
 import ./interior
 import ./lighting { Lighting }
 import ./painter { Painter }
+import ./street { paint_street }
 import ./sunlight { paint_floor_light, stripes_of }
 import ./tackle { paint_cord, paint_wand }
 import ./venetian { paint_blinds }
@@ -30,11 +31,11 @@ pub fn paint(pen: CanvasRenderingContext2D, camera: Camera, density: F64, room: 
     () => paint_floor_light(painter, stripes, lighting, room.sun()),
   )
   interior.paint_frame(painter)
-  painter.under(hex(0xffffff)).fill(interior.glass(), hex(0x9fd0f0))
+  painter.inside(interior.glass(), () => paint_street(painter, room))
   paint_blinds(painter.under(lighting.on_slats()), room)
 
   // These are kept bright enough to find in the dark.
-  tackle_painter = painter.under(lighting.ambient.mixed(hex(0xffffff), 0.55))
+  tackle_painter = painter.under(lighting.ambient.mixed(white, 0.55))
   paint_wand(tackle_painter, room.wand)
   for cord in room.cords { paint_cord(tackle_painter, cord) }
   paint_cat(painter, room, stripes, lighting)

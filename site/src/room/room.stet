@@ -4,7 +4,7 @@ import ./cat { Cat, Mood, glance_seconds }
 import ./cord { Cord, Side }
 import ./day { Sun }
 import ./finger { Finger, tap }
-import ./geometry { Point }
+import ./geometry { Point, mix }
 import ./pose { Figure }
 import ./slats { Press, Slats, step_seconds }
 import ./sunshine
@@ -26,6 +26,9 @@ pub type Room {
   // The fingers that are among the slats, by the number of the pointer that moves each.
   pub readonly fingers: Map<Int, Finger> = Map(),
 
+  // How far the neighbor is peeking back, from 0 to 1.
+  pub readonly suspicion: F64 = 0.0,
+
   taps: List<Press> = [],  // These are waiting for the next step.
   steps_taken: Int = 0,
   spare_seconds: F64 = 0.0,  // This is time that has passed, but not enough of it for a step.
@@ -45,6 +48,8 @@ pub fn Room.seconds(self) -> F64 { F64(@steps_taken) * step_seconds }
 pub fn Room.sun(self) -> Sun { Sun.at(@hour) }
 pub fn Room.mood(self) -> Mood { @cat.mood(day.is_daytime(@hour)) }
 pub fn Room.openings(self) -> List<Band> { bands.openings(@slats.blinds, @wand.twists) }
+
+pub fn Room.is_peeking(self) -> Bool { @fingers.any((_, finger) => finger.is_peeking()) }
 
 pub fn Room.put_finger(edit self, id: Int, at: Point) {
   @fingers[id] = Finger(at, @slats)
@@ -75,6 +80,7 @@ fn Room.step(edit self) {
   presses = @step_fingers()
   @slats.step(@cord(:left).rail(), @cord(:right).rail(), presses)
   @figure.follow(@cat, @mood(), step_seconds)
+  @suspicion = mix(@suspicion, if @is_peeking() { 1.0 } else { 0.0 }, 1.5 * step_seconds)
   @steps_taken += 1
   if @steps_taken % steps_per_glance == 0 { @cat.glance(sunshine.measure(@sun(), @openings())) }
 }
