@@ -1,9 +1,11 @@
 // Paints the whole room, from the back to the front.
 import browser
 import ../room/room { Room }
+import ./air { paint_air, paint_vignette }
 import ./camera { Camera }
 import ./cat { cat_shadow, paint_cat }
 import ./color { white }
+import ./furniture { paint_furniture }
 import ./interior
 import ./lighting { Lighting }
 import ./painter { Painter }
@@ -38,5 +40,8 @@ pub fn paint(pen: CanvasRenderingContext2D, camera: Camera, density: F64, room: 
   tackle_painter = painter.under(lighting.ambient.mixed(white, 0.55))
   paint_wand(tackle_painter, room.wand)
   for cord in room.cords { paint_cord(tackle_painter, cord) }
+  paint_furniture(painter, room.seconds())
   paint_cat(painter, room, stripes, lighting)
+  paint_air(painter, room.sun(), openings, lighting, room.seconds())
+  paint_vignette(painter)
 }
