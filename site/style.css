@@ -5,14 +5,81 @@
 :root {
   --font-heading: "Iowan Old Style", "Palatino Linotype", Palatino, Georgia, serif;
   --cream: #fbf0d9;
+  --dim-cream: #cfd2c2;
+  --sun: #ffc46b;
+  --night: #17262a;
 }
 
-body { margin: 0; background: #1b2b2c }
+body { margin: 0 }
 
-main { position: relative; height: 100dvh; color: var(--cream) }
+/* On an upright screen, the room is between the title and the controls. */
+main {
+  display: grid;
+  grid-template: "header" auto "stage" minmax(18rem, 1fr) "controls" auto / minmax(0, 1fr);
+  height: 100dvh;
+  background: var(--night);
+  color: var(--cream);
+}
 
-canvas { display: block; width: 100%; height: 100%; touch-action: none; user-select: none }
+canvas {
+  grid-area: stage;
+  width: 100%;
+  height: 100%;
+  contain: size;
+  touch-action: none;
+  user-select: none;
+  -webkit-user-select: none;
+  -webkit-tap-highlight-color: transparent;
+}
 
-header { position: absolute; top: 2rem; left: 2rem; width: 17rem }
+header { grid-area: header; padding: 0.6rem 1rem }
 
-h1 { margin: 0; font-size: 2.2rem; font-style: italic; font-weight: 500; line-height: 1.1 }
+h1 { margin: 0; font-size: 1.35rem; font-style: italic; font-weight: 500; line-height: 1.1 }
+
+small { color: var(--dim-cream); font-size: 0.8rem; font-variant-numeric: tabular-nums }
+
+.controls { grid-area: controls; display: grid; gap: 0.6rem; padding: 0.7rem 1rem }
+
+.news { display: grid; grid-template-columns: 1fr 8.4rem; gap: 0.1rem 0.6rem; align-items: center }
+.news p { grid-column: 1 / -1; margin: 0; font: italic 1.05rem/1.3 var(--font-heading) }
+.news small { text-align: end; white-space: nowrap }
+
+.gauge { height: 0.4rem; border-radius: 1rem; overflow: hidden; background: #ffffff24 }
+.gauge div { height: 100%; background: var(--sun); transition: width 0.15s }
+
+.sliders { display: grid; grid-template-columns: 1fr 1fr; gap: 0.3rem 1.2rem }
+.slider { grid-template-columns: auto 1fr; gap: 0; align-items: baseline; font-size: 0.85rem }
+.slider span { color: var(--cream) }
+.slider small { grid-column: 2; text-align: end }
+.slider input { grid-column: 1 / -1; width: 100%; min-width: 0; margin: 0; accent-color: var(--sun) }
+
+.buttons { display: flex; gap: 0.4rem }
+.buttons button {
+  flex: auto;
+  padding-inline: 0.5rem;
+  border-color: #ffffff38;
+  background: #ffffff12;
+  color: var(--cream);
+  white-space: nowrap;
+}
+.buttons button:hover { background: #ffffff28 }
+.buttons button[aria-pressed="true"] { background: var(--sun); color: var(--night) }
+
+/* On a small screen that's on its side, both go beside the room. */
+@media (orientation: landscape) {
+  main { grid-template: "stage header" auto "stage controls" minmax(0, 1fr) / minmax(0, 1fr) 19rem }
+  header { padding-top: 1rem }
+  .controls { align-content: start; overflow-y: auto }
+}
+
+/* With enough width, the room fills the window and they hang on its wall. */
+@media (min-width: 1100px) and (min-aspect-ratio: 29 / 20) {
+  main { grid-template: "stage" minmax(0, 1fr) / minmax(0, 1fr) }
+
+  header, .controls { grid-area: stage; align-self: start; z-index: 1; width: 16.5rem; margin: 4vh 1.4vw }
+  header { padding: 0 0 0 0.6rem; pointer-events: none }
+  h1 { font-size: 2.3rem }
+
+  .controls { justify-self: end; gap: 0.8rem; padding: 0.9rem; border-radius: 0.8rem; background: #0f1c1fa8 }
+  .sliders { grid-template-columns: 1fr }
+}

@@ -1,3 +1,4 @@
+import ./controls { Controls }
 import ./stage { Stage }
 
 view Page() {
@@ -6,5 +7,6 @@ view Page() {
       <h1>"Fiddling With the Blinds"</h1>
     </header>
     <Stage/>
+    <Controls/>
   </main>
 }

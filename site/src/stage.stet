@@ -2,6 +2,7 @@
 import browser
 import ./picture/camera { Camera }
 import ./picture/picture
+import ./room/cord { Side }
 import ./room/geometry { Point }
 import ./room/hands { Hands, Target, target_at }
 import ./room/room { Room }
@@ -15,6 +16,16 @@ const top_density = 2.0
 pub var room = Room()
 var hands = Hands()
 var hovered = Target.nothing
+
+pub fn pull_cord(side: Side, pull: F64) { @room.pull_cord(side, pull) }
+pub fn twist_to(twist: F64) { @room.wand.twist_to(twist) }
+pub fn set_hour(hour: F64) { @room.hour = hour }
+pub fn strum() { @room.strum() }
+pub fn toggle_peephole() { @room.toggle_peephole() }
+
+pub fn let_down() {
+  for side in Side.all { pull_cord(side, 0.0) }
+}
 
 pub view Stage() {
   <canvas

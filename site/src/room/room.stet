@@ -4,7 +4,7 @@ import ./cat { Cat, Mood, glance_seconds }
 import ./cord { Cord, Side }
 import ./day { Sun }
 import ./finger { Finger, tap }
-import ./geometry { Point, mix }
+import ./geometry { Point, head_y, mix, point }
 import ./pose { Figure }
 import ./slats { Press, Slats, step_seconds }
 import ./sunshine
@@ -12,6 +12,10 @@ import ./wand { Wand }
 
 // The cat starts out asleep in the stripes.
 const first_patch = 28
+
+// The buttons have fingers of their own, with numbers that no pointer has.
+const strumming_finger = -10
+const peeking_finger = -11
 
 const steps_per_glance = (glance_seconds / step_seconds).round().to_int_clamped()
 
@@ -41,6 +45,7 @@ pub fn Room.new() -> Room {
 }
 
 pub fn Room.cord(self, side: Side) -> read Cord { @cords[Int(side)] }
+pub fn Room.pull_cord(edit self, side: Side, pull: F64) { @cords[Int(side)].pull_to(pull) }
 pub fn Room.hold_cord(edit self, side: Side, tassel: Point) { @cords[Int(side)].hold(tassel) }
 pub fn Room.let_go_of_cord(edit self, side: Side) { @cords[Int(side)].let_go() }
 
@@ -62,6 +67,21 @@ pub fn Room.move_finger(edit self, id: Int, to: Point) {
 
 pub fn Room.lift_finger(edit self, id: Int) {
   if edit @fingers.get(id) is some(finger) { finger.lift() }
+}
+
+// Runs a finger down all of the slats, at a stroll.
+pub fn Room.strum(edit self) {
+  @fingers[strumming_finger] = Finger(point(40.0, head_y), @slats, speed: 640.0)
+  @move_finger(strumming_finger, point(40.0, -20.0))
+  @lift_finger(strumming_finger)
+}
+
+pub fn Room.is_propped_open(self) -> Bool { @fingers.has(peeking_finger) }
+
+// The peephole goes halfway down the slats, wherever they've been hauled to.
+pub fn Room.toggle_peephole(edit self) {
+  if @fingers.swap_remove(peeking_finger) is not none { return }
+  @put_finger(peeking_finger, point(0.0, mix(@slats.straight_y(0, 0.0), head_y, 0.5)))
 }
 
 // Steps are all one length, so the room behaves the same on every screen.

@@ -1,0 +1,100 @@
+// News of the cat, and controls that do all that a pointer can do to the blinds.
+import ./room/cat { Mood }
+import ./room/cord { Side }
+import ./room/day { clock_text }
+import ./stage
+
+table news(mood: Mood) -> Str {
+  :stretching => "The cat is getting up."
+  :walking    => "The cat is off to a better patch."
+  :tempted    => "The cat has spotted more sun."
+  :watchful   => "The cat is keeping an eye on you."
+  :sulking    => "The cat would like its sun back."
+  :dozing     => "The cat is dozing."
+  :basking    => "The cat has melted."
+  :sleeping   => "The cat is asleep for the night."
+}
+
+pub view Controls() {
+  <section class="controls" aria-label="Controls">
+    <CatNews/>
+    <div class="sliders">
+      <CordSlider label="Left cord" side={:left}/>
+      <CordSlider label="Right cord" side={:right}/>
+      <TwistSlider/>
+      <TimeSlider/>
+    </div>
+    <div class="buttons">
+      <button on.click={stage.strum()}>"Strum"</button>
+      <button aria-pressed={stage.room.is_propped_open()} on.click={stage.toggle_peephole()}>
+        "Peek"
+      </button>
+      <button on.click={stage.let_down()}>"Let down"</button>
+    </div>
+  </section>
+}
+
+view CatNews() {
+  live mood = stage.room.mood()
+  live sunshine = stage.room.cat.sunshine
+
+  <div class="news">
+    <p role="status">{news(@mood)}</p>
+    <div class="gauge" aria-hidden="true"><div style.width="{@sunshine}%"></div></div>
+    <small>"{@sunshine}% sun on its patch"</small>
+  </div>
+}
+
+view CordSlider(label: Str, side: Side) {
+  live percent = to_percent(stage.room.cord(side).pull)
+
+  <Slider
+    label={label}
+    reading={if @percent == 0 { "down" } else { "{@percent}% up" }}
+    position={@percent}
+    on.slide={stage.pull_cord(side, F64(value) / 100.0)}
+  />
+}
+
+view TwistSlider() {
+  live percent = to_percent(stage.room.wand.twist)
+
+  <Slider
+    label="Twist"
+    reading={if @percent == 0 { "open" } else { "{@percent}% shut" }}
+    position={@percent}
+    on.slide={stage.twist_to(F64(value) / 100.0)}
+  />
+}
+
+// This one counts quarters of an hour.
+view TimeSlider() {
+  live reading = clock_text(stage.room.hour)
+  live quarter = (stage.room.hour * 4.0).floor().to_int_clamped()
+
+  <Slider
+    label="Time"
+    reading={@reading}
+    position={@quarter}
+    last={95}
+    on.slide={stage.set_hour(F64(value) / 4.0)}
+  />
+}
+
+view Slider(label: Str, reading: Str, position: Int, last: Int = 100, on.slide: Int) {
+  <label class="slider">
+    <span>{label}</span>
+    <small>{reading}</small>
+    <input
+      type="range"
+      aria-label={label}
+      aria-valuetext={reading}
+      min="0"
+      max={last}
+      value={position}
+      on.input={on.slide(value)}
+    />
+  </label>
+}
+
+fn to_percent(share: F64) -> Int { (share * 100.0).round().to_int_clamped() }

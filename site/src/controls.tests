@@ -1,0 +1,81 @@
+import test_tabs { BrowserTab, css, wait }
+import ./helpers { is_cat, is_shivering, is_slat, is_sunlit, open_room, point_at, press_at }
+
+with test_tabs
+
+fn readings(tab: BrowserTab) -> List<Text> { tab.texts(css(".slider small")) }
+fn cat_news(tab: BrowserTab) -> List<Text> { tab.texts(css(".news p, .news small")) }
+
+test "the sliders follow what's done to the blinds by hand" {
+  tab = open_room()
+  expect readings(tab) == ["15% up", "down", "25% shut", "10:00 am"]
+  press_at(tab, 285.0, 365.0)
+  point_at(tab, 285.0, 181.0)
+  tab.pointer_up()
+  press_at(tab, -214.0, 245.0)
+  point_at(tab, -149.0, 245.0)
+  tab.pointer_up()
+  expect readings(tab)[..3] == ["15% up", "50% up", "75% shut"]
+  expect tab.value("Right cord") == "50" and tab.value("Twist") == "75"
+}
+
+test "a slider hauls up its own end, and Let down drops both" {
+  tab = open_room()
+  tab.type("Left cord", "100")
+  wait(1s)
+  expect not is_slat(tab, -180.0, 247.0) and is_slat(tab, 180.0, 60.0)
+  tab.type("Right cord", "100")
+  wait(1s)
+  expect not is_slat(tab, 180.0, 57.0)
+  tab.click("Let down")
+  wait(3s)
+  expect is_slat(tab, -180.0, 247.0) and is_slat(tab, 180.0, 57.0)
+  expect readings(tab)[..2] == ["down", "down"]
+}
+
+test "Strum runs down all the slats, and wakes the cat" {
+  tab = open_room()
+  expect cat_news(tab)[0] == "The cat is dozing."
+  tab.double_click("Strum")
+  wait(300ms)
+  expect is_shivering(tab, 40.0, 380.0)
+  wait(400ms)
+  expect is_shivering(tab, 40.0, 114.0)
+  expect cat_news(tab)[0] == "The cat is keeping an eye on you."
+}
+
+test "Peek holds a peephole open until it's pressed again" {
+  tab = open_room()
+  tab.click("Peek")
+  wait(1s)
+  expect tab.attribute("Peek", "aria-pressed") == "true" and not is_slat(tab, 0.0, 247.0)
+  tab.click("Peek")
+  wait(2s)
+  expect tab.attribute("Peek", "aria-pressed") == "false" and is_slat(tab, 0.0, 247.0)
+}
+
+test "the cat's gauge shows the sun on its patch, which shutting the slats takes away" {
+  tab = open_room()
+  tab.type("Time", "52")
+  tab.type("Left cord", "0")
+  tab.type("Twist", "0")
+  wait(1s)
+
+  // Open slats let through 13.8 parts in 19.
+  expect cat_news(tab) == ["The cat is dozing.", "73% sun on its patch"]
+  tab.type("Twist", "100")
+  wait(4s)
+  expect cat_news(tab) == ["The cat would like its sun back.", "0% sun on its patch"]
+  expect not is_sunlit(tab, -150.0, 398.0) and is_cat(tab, 56.0, 320.0)
+}
+
+test "the afternoon's light falls to the left, and at night the cat sleeps where it is" {
+  tab = open_room()
+  tab.type("Time", "64")
+  wait(100ms)
+  expect readings(tab)[3] == "4:00 pm"
+  expect is_sunlit(tab, -300.0, 484.5) and not is_sunlit(tab, 300.0, 484.5)
+  tab.type("Time", "0")
+  wait(3s)
+  expect cat_news(tab) == ["The cat is asleep for the night.", "0% sun on its patch"]
+}
