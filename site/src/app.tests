@@ -36,8 +36,8 @@ test "holding still bends a peephole, which springs shut on letting go" {
 
 test "two fingers hold two peepholes, and an interruption lets go of both" {
   tab = open_room(has_touch_screen: true)
-  tab.finger_down(canvas, 600.0, 226.0, finger: 1)
-  tab.finger_down(canvas, 850.0, 150.0, finger: 2)
+  tab.finger_down(canvas, 650.0, 226.0, finger: 1)
+  tab.finger_down(canvas, 900.0, 150.0, finger: 2)
   wait(1s)
   expect not is_slat(tab, -100.0, 285.0) and not is_slat(tab, 150.0, 380.0)
   tab.cancel_touch()

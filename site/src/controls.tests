@@ -79,3 +79,14 @@ test "the afternoon's light falls to the left, and at night the cat sleeps where
   wait(3s)
   expect cat_news(tab) == ["The cat is asleep for the night.", "0% sun on its patch"]
 }
+
+test "on a phone, the room and all of its controls fit without scrolling" {
+  tab = open_room()
+  (width, height) = each((375, 667), (844, 390))
+  tab.resize(width, height)
+  wait(200ms)
+  expect not tab.overflows_horizontally(css("html"))
+  (stage, button) = (tab.bounding_box(css("canvas")), tab.bounding_box("Let down"))
+  expect stage.height >= 340.0 and not stage.overlaps(tab.bounding_box(css(".controls")))
+  expect button.y + button.height <= F64(height)
+}

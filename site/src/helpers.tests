@@ -3,11 +3,11 @@ import test_tabs { BrowserTab, TestColor, css, open_blank_tab, wait }
 
 pub const canvas = css("canvas")
 
-// At this size a millimeter of the wall is one pixel, and the wall's origin is at (700, 520).
+// At this size a millimeter of the wall is one pixel, and the wall's origin is at (750, 520).
 pub fn open_room(has_touch_screen: Bool = false) -> BrowserTab {
   tab = open_blank_tab()
   if has_touch_screen { tab.add_touch_screen() }
-  tab.resize(1400, 890)
+  tab.resize(1500, 890)
   tab.set_frame_rate(10)
   tab.visit("/")
   wait(200ms)
@@ -15,7 +15,7 @@ pub fn open_room(has_touch_screen: Bool = false) -> BrowserTab {
 }
 
 pub fn color(tab: BrowserTab, x: F64, y: F64) -> TestColor {
-  tab.color_at(canvas, 700.0 + x, 520.0 - y)
+  tab.color_at(canvas, 750.0 + x, 520.0 - y)
 }
 
 // The slats are cream, and all that's behind them is blue, green or nearly white.
@@ -24,7 +24,7 @@ pub fn is_slat(tab: BrowserTab, x: F64, y: F64) -> Bool {
   found.r > found.b + 15 and found.b < 200
 }
 
-pub fn point_at(tab: BrowserTab, x: F64, y: F64) { tab.point_at(canvas, 700.0 + x, 520.0 - y) }
+pub fn point_at(tab: BrowserTab, x: F64, y: F64) { tab.point_at(canvas, 750.0 + x, 520.0 - y) }
 
 pub fn press_at(tab: BrowserTab, x: F64, y: F64) {
   point_at(tab, x, y)

@@ -47,8 +47,12 @@ table cursor_over(target: Target) -> Literal {
   :nothing => "default"
 }
 
+fn camera_for(width: F64, height: F64) -> Camera {
+  Camera { width, height, follows_x: @room.figure.trailing_x }
+}
+
 fn place_of(event: PointerEvent) -> Point {
-  Camera { width: event.width, height: event.height }.point_under(event.x, event.y)
+  camera_for(event.width, event.height).point_under(event.x, event.y)
 }
 
 fn move_pointer(event: PointerEvent) {
@@ -76,7 +80,7 @@ fn animate(canvas: HTMLCanvasElement) {
 }
 
 fn paint(canvas: HTMLCanvasElement, pen: CanvasRenderingContext2D) {
-  camera = Camera { width: F64(canvas.client_width), height: F64(canvas.client_height) }
+  camera = camera_for(F64(canvas.client_width), F64(canvas.client_height))
   if camera.zoom() <= 0.0 { return }
   density = min(window.device_pixel_ratio, top_density)
   width = (camera.width * density).to_int_clamped()

@@ -9,8 +9,8 @@ const least_width = 720.0
 const top = 520.0
 const bottom = -370.0
 
-// The canvas is `width` by `height` CSS pixels.
-pub data Camera { width: F64, height: F64 }
+// The canvas is `width` by `height` CSS pixels, and `follows_x` is where the cat is.
+pub data Camera { width: F64, height: F64, follows_x: F64 = 0.0 }
 
 // How many pixels a millimeter of the wall takes up.
 pub fn Camera.zoom(self) -> F64 { min(@width / least_width, @height / (top - bottom)) }
@@ -27,7 +27,12 @@ pub fn Camera.point_under(self, x: F64, y: F64) -> Point {
 // How much bigger a thing looks at this depth than it would on the wall.
 pub fn magnification(depth: F64) -> F64 { eye_distance / (eye_distance - depth) }
 
-pub fn Camera.eye(self) -> Point { point(0.0, eye_y) }
+// On a narrow canvas the eye moves sideways to keep the cat in view. The wall stays where it is,
+// so that nothing slips from under a finger.
+pub fn Camera.eye(self) -> Point {
+  narrowness = ((735.0 - @width / 2.0 / @zoom()) / 200.0).clamp(0.0, 1.9)
+  point(@follows_x * narrowness, eye_y)
+}
 
 // Where a point that's `depth` from the wall appears.
 pub fn Camera.project(self, at: Point, depth: F64) -> Point {
@@ -35,16 +40,3 @@ pub fn Camera.project(self, at: Point, depth: F64) -> Point {
 }
 
 pub fn Camera.on_floor(self, x: F64, depth: F64) -> Point { @project(point(x, floor_y), depth) }
-
-test "the whole scene fits a wide canvas and a tall one" {
-  wide = Camera { width: 2000.0, height: 445.0 }
-  expect wide.point_under(1000.0, 0.0) == point(0.0, 520.0)
-  expect wide.point_under(1050.0, 445.0) == point(100.0, -370.0)
-  expect Camera { width: 360.0, height: 900.0 }.point_under(0.0, 450.0) == point(-360.0, 75.0)
-}
-
-test "the floor spreads out and drops as it comes nearer" {
-  camera = Camera { width: 800.0, height: 600.0 }
-  expect camera.on_floor(100.0, 0.0) == point(100.0, -105.0)
-  expect camera.on_floor(100.0, 700.0) == point(200.0, -490.0)
-}

@@ -78,8 +78,8 @@ fn paint_telephone(painter: Painter, clock: F64) {
 fn coil(from: Point, sway: F64) -> List<Point> {
   List.filled_by(420, index => {
     share = F64(index) / 420.0
-    middle =
-      from + point((150.0 + sway) * share.sqrt() + 260.0 * share.powi(3), -620.0 * share.powi(2))
+    outward = (90.0 + sway) * share + 130.0 * share.powi(3) + 30.0 * share.sqrt()
+    middle = from + point(outward, -640.0 * share.powi(2))
     turn = F64(index) * 0.8
     middle + point(turn.cos(), turn.sin()) * (2.0 + 14.0 * share)
   })

@@ -44,7 +44,7 @@ pub fn paint_frame(painter: Painter) {
 
 pub fn paint_floor(painter: Painter) {
   half = painter.camera.point_under(painter.camera.width, 0.0).x
-  count = (half / board_width).ceil().to_int_clamped(0, 100) + 4
+  count = (max(half, painter.camera.eye().x.abs()) / board_width).ceil().to_int_clamped(0, 100)
   painter.fill(box(-half, -4000.0, half, floor_y), oak * 0.6)
   for board in -count..count { paint_board(painter, board) }
 }

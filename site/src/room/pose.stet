@@ -120,7 +120,8 @@ table pose_for(mood: Mood) -> Pose {
 // The cat as it looks now, part of the way from one pose to the next.
 pub data Figure {
   pose: Pose = curled,
-  facing: F64 = 1.0,  // This passes from 1 to -1 as the cat turns to the left.
+  facing: F64 = 1.0,      // This passes from 1 to -1 as the cat turns to the left.
+  trailing_x: F64 = 0.0,  // This follows the cat without its starts and stops, for the camera.
 }
 
 pub fn Figure.follow(edit self, cat: Cat, mood: Mood, seconds: F64) {
@@ -128,4 +129,5 @@ pub fn Figure.follow(edit self, cat: Cat, mood: Mood, seconds: F64) {
   rate = if mood is :stretching | :walking | :tempted { 8.0 } else { 3.5 }
   @pose += (pose_for(mood) - @pose) * (rate * seconds)
   @facing += ((if cat.faces_left { -1.0 } else { 1.0 }) - @facing) * 9.0 * seconds
+  @trailing_x += (cat.spot().x - @trailing_x) * 2.5 * seconds
 }

@@ -1,0 +1,25 @@
+import ../rules/patches { patch_count }
+import ../room/sunshine { spot_of }
+
+test "the whole scene fits a wide canvas and a tall one" {
+  wide = Camera { width: 2000.0, height: 445.0 }
+  expect wide.point_under(1000.0, 0.0) == point(0.0, 520.0)
+  expect wide.point_under(1050.0, 445.0) == point(100.0, -370.0)
+  expect Camera { width: 360.0, height: 900.0 }.point_under(0.0, 450.0) == point(-360.0, 75.0)
+}
+
+test "the floor spreads out and drops as it comes nearer" {
+  camera = Camera { width: 800.0, height: 600.0 }
+  expect camera.on_floor(100.0, 0.0) == point(100.0, -105.0)
+  expect camera.on_floor(100.0, 700.0) == point(200.0, -490.0)
+}
+
+test "the cat's head and body are in view on every patch, on any canvas" {
+  (width, height) = each((320.0, 600.0), (720.0, 768.0), (540.0, 390.0), (1100.0, 758.0))
+  for patch in 0..patch_count {
+    spot = spot_of(patch)
+    camera = Camera { width, height, follows_x: spot.x }
+    (corner, foot) = (camera.point_under(width, height), camera.on_floor(spot.x, spot.depth))
+    expect foot.x.abs() + 70.0 * magnification(spot.depth) <= corner.x and foot.y > corner.y
+  }
+}
