@@ -1,8 +1,14 @@
 import ./controls { Controls }
+import ./sound
 import ./stage { Stage }
 
 view Page() {
-  <main class="dark">
+  <main
+    class="dark"
+    on.pointerdown={sound.wake()}
+    on.pointerup={sound.wake()}
+    on.keydown={sound.wake()}
+  >
     <header>
       <h1>"Fiddling With the Blinds"</h1>
     </header>

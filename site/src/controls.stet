@@ -1,7 +1,9 @@
 // News of the cat, and controls that do all that a pointer can do to the blinds.
+import icons { Icon }
 import ./room/cat { Mood }
 import ./room/cord { Side }
 import ./room/day { clock_text }
+import ./sound
 import ./stage
 
 table news(mood: Mood) -> Str {
@@ -30,6 +32,9 @@ pub view Controls() {
         "Peek"
       </button>
       <button on.click={stage.let_down()}>"Let down"</button>
+      <button role="switch" aria-label="Sound" aria-checked={sound.is_on} on.click={sound.toggle()}>
+        <Icon name={if sound.is_on { icons.volume_2 } else { icons.volume_x }}/>
+      </button>
     </div>
   </section>
 }

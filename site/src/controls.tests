@@ -90,3 +90,13 @@ test "on a phone, the room and all of its controls fit without scrolling" {
   expect stage.height >= 340.0 and not stage.overlaps(tab.bounding_box(css(".controls")))
   expect button.y + button.height <= F64(height)
 }
+
+test "the sound can be turned off, and stays off after a reload" {
+  tab = open_room()
+  expect tab.attribute("Sound", "aria-checked") == "true"
+  tab.click("Sound")
+  tab.reload()
+  expect tab.attribute("Sound", "aria-checked") == "false"
+  tab.click("Sound")
+  expect tab.attribute("Sound", "aria-checked") == "true"
+}

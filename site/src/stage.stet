@@ -6,6 +6,7 @@ import ./room/cord { Side }
 import ./room/geometry { Point }
 import ./room/hands { Hands, Target, target_at }
 import ./room/room { Room }
+import ./sound
 
 // A hidden tab gets no frames, so a long gap counts as this many milliseconds.
 const longest_frame = 100.0
@@ -74,7 +75,9 @@ fn animate(canvas: HTMLCanvasElement) {
   loop {
     paint(canvas, pen)
     now = await Window.next_frame()
-    @room.advance(min(now - last_frame, longest_frame) / 1000.0)
+    seconds = min(now - last_frame, longest_frame) / 1000.0
+    @room.advance(seconds)
+    sound.play(@room.take_noises(), seconds)
     last_frame = now
   }
 }

@@ -5,6 +5,7 @@ import ./cord { Cord, Side }
 import ./day { Sun }
 import ./finger { Finger, tap }
 import ./geometry { Point, head_y, mix, point }
+import ./noise { Noise, rail_noises, wand_noises }
 import ./pose { Figure }
 import ./slats { Press, Slats, step_seconds }
 import ./sunshine
@@ -34,6 +35,7 @@ pub type Room {
   pub readonly suspicion: F64 = 0.0,
 
   taps: List<Press> = [],  // These are waiting for the next step.
+  noises: List<Noise> = [],
   steps_taken: Int = 0,
   spare_seconds: F64 = 0.0,  // This is time that has passed, but not enough of it for a step.
 }
@@ -84,6 +86,9 @@ pub fn Room.toggle_peephole(edit self) {
   @put_finger(peeking_finger, point(0.0, mix(@slats.straight_y(0, 0.0), head_y, 0.5)))
 }
 
+// The noises since this was last called.
+pub fn Room.take_noises(edit self) -> List<Noise> { replace(edit @noises, []) }
+
 // Steps are all one length, so the room behaves the same on every screen.
 pub fn Room.advance(edit self, seconds: F64) {
   @spare_seconds += seconds
@@ -94,15 +99,26 @@ pub fn Room.advance(edit self, seconds: F64) {
 }
 
 fn Room.step(edit self) {
+  @steps_taken += 1
   @hour = day.later(@hour, step_seconds)
-  for edit cord in @cords { cord.step() }
-  @wand.step()
+  @step_tackle()
   presses = @step_fingers()
   @slats.step(@cord(:left).rail(), @cord(:right).rail(), presses)
-  @figure.follow(@cat, @mood(), step_seconds)
   @suspicion = mix(@suspicion, if @is_peeking() { 1.0 } else { 0.0 }, 1.5 * step_seconds)
-  @steps_taken += 1
   if @steps_taken % steps_per_glance == 0 { @cat.glance(sunshine.measure(@sun(), @openings())) }
+  @figure.follow(@cat, @mood(), step_seconds)
+}
+
+fn Room.step_tackle(edit self) {
+  for edit cord in @cords {
+    before = cord.rail()
+    cord.step()
+    @noises.extend(rail_noises(before, cord.rail()))
+  }
+
+  before = @wand.top_twist()
+  @wand.step()
+  @noises.extend(wand_noises(before, @wand.top_twist()))
 }
 
 fn Room.step_fingers(edit self) -> List<Press> {
@@ -115,5 +131,6 @@ fn Room.step_fingers(edit self) -> List<Press> {
 
   @fingers.retain((_, finger) => not finger.is_gone())
   if not plucked.is_empty() { @cat.disturb() }
+  for press in plucked { @noises.push(:pluck(press.slat)) }
   held + plucked
 }

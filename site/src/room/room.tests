@@ -52,3 +52,12 @@ test "left alone, the cat keeps moving as the clouds go over, and is mostly in t
 
   expect 3 <= moves <= 10 and sunny_seconds >= 60
 }
+
+test "a strum is heard from the top slat to the bottom one, and then the room is quiet" {
+  var room = Room()
+  room.strum()
+  room.advance(1.0)
+  expect room.take_noises() == List.filled_by(22, index => Noise.pluck(21 - index))
+  room.advance(1.0)
+  expect room.take_noises().is_empty()
+}

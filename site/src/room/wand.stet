@@ -26,6 +26,8 @@ pub fn is_on_wand(at: Point) -> Bool {
     and (at.x - wand_top.x).abs() <= if is_at_handle { 30.0 } else { 14.0 }
 }
 
+pub fn Wand.top_twist(self) -> F64 { @twists[slat_count - 1] }
+
 pub fn Wand.twist_to(edit self, twist: F64) { @twist = twist.clamp(0.0, 1.0) }
 
 // Rolling it to the right or stroking it downward shuts the slats.
