@@ -99,3 +99,16 @@ test "the cat is drawn in stripes, until it walks off to the sun under the raise
   wait(5s)
   expect not is_cat(tab, 66.0, 320.0) and is_cat(tab, -102.0, 140.0)
 }
+
+test "the cat purrs when it's stroked, but not when the floor is" {
+  tab = open_room()
+  press_at(tab, -200.0, -180.0)
+  point_at(tab, -150.0, -180.0)
+  expect tab.is_visible("The cat is dozing.")
+  point_at(tab, 80.0, -180.0)
+  tab.pointer_up()
+  expect tab.is_visible("The cat is purring.")
+  wait(3s)
+  point_at(tab, 90.0, -180.0)
+  expect tab.is_visible("The cat is dozing.")
+}

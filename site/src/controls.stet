@@ -9,6 +9,7 @@ import ./stage
 table news(mood: Mood) -> Str {
   :stretching => "The cat is getting up."
   :walking    => "The cat is off to a better patch."
+  :purring    => "The cat is purring."
   :tempted    => "The cat has spotted more sun."
   :watchful   => "The cat is keeping an eye on you."
   :sulking    => "The cat would like its sun back."

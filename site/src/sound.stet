@@ -9,7 +9,8 @@ const most_at_once = 8
 live muted = storage.slot("muted", false)
 pub live is_on = not @muted.value
 
-// A browser allows sound only after a click, a key press or the end of a touch, so this waits for one.
+// A browser allows sound only after a click, a key press or the end of a touch, so this waits for
+// one.
 var audio: AudioContext? = none
 
 pub fn toggle() { @muted.set(@is_on) }

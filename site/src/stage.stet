@@ -1,6 +1,7 @@
 // The canvas, and the room that it shows.
 import browser
 import ./picture/camera { Camera }
+import ./picture/cat { is_on_cat }
 import ./picture/picture
 import ./room/cord { Side }
 import ./room/geometry { Point }
@@ -16,7 +17,7 @@ const top_density = 2.0
 
 pub var room = Room()
 var hands = Hands()
-var hovered = Target.nothing
+var cursor: Literal = "default"
 
 pub fn pull_cord(side: Side, pull: F64) { @room.pull_cord(side, pull) }
 pub fn twist_to(twist: F64) { @room.wand.twist_to(twist) }
@@ -32,9 +33,9 @@ pub view Stage() {
   <canvas
     role="img"
     aria-label="A sunny room with blinds at the window and a cat on the floor"
-    style.cursor={if @hands.is_pulling() { "grabbing" } else { cursor_over(@hovered) }}
+    style.cursor={if @hands.is_pulling() { "grabbing" } else { @cursor }}
     on.mount={await animate(element)}
-    on.pointerdown={if event.button == 0 { @hands.press(edit @room, event.id, place_of(event)) }}
+    on.pointerdown={press_pointer(event)}
     on.pointermove={move_pointer(event)}
     on.pointerup={@hands.lift(edit @room, event.id)}
     on.pointercancel={@hands.release(edit @room, event.id)}
@@ -56,9 +57,24 @@ fn place_of(event: PointerEvent) -> Point {
   camera_for(event.width, event.height).point_under(event.x, event.y)
 }
 
+fn press_pointer(event: PointerEvent) {
+  if event.button != 0 { return }
+  @hands.press(edit @room, event.id, place_of(event))
+  if is_over_cat(event) { @room.stroke_cat() }
+}
+
 fn move_pointer(event: PointerEvent) {
   @hands.drag(edit @room, event.id, place_of(event))
-  @hovered = target_at(@room, place_of(event))
+  if @room.fingers.has(event.id) and is_over_cat(event) { @room.stroke_cat() }
+  @cursor = if is_over_cat(event) {
+    "pointer"
+  } else {
+    cursor_over(target_at(@room, place_of(event)))
+  }
+}
+
+fn is_over_cat(event: PointerEvent) -> Bool {
+  is_on_cat(camera_for(event.width, event.height), @room, place_of(event))
 }
 
 // A button that's let go in another window is never reported.

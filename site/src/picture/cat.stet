@@ -1,41 +1,68 @@
 // Puts the cat together, at its place on the floor and in the light that falls there.
 import browser
 import ../room/day { Spot }
-import ../room/geometry { point }
+import ../room/geometry { Point, point }
 import ../room/room { Room }
-import ./camera { magnification }
-import ./cat_body { draped, paint_body, turned }
+import ./camera { Camera, magnification }
+import ./cat_body { paint_body, turned }
 import ./cat_face { paint_features, paint_head }
+import ./cat_thoughts { paint_thoughts }
 import ./color { hex }
 import ./lighting { Lighting }
 import ./painter { Painter, oval }
 import ./sunlight { shine_on, stripes_shape }
 
 pub fn paint_cat(painter: Painter, room: Room, stripes: [List<Spot>], lighting: Lighting) {
-  (pen, spot, pose) = (painter.pen, room.cat.spot(), room.figure.pose)
-  (foot, scale) = (painter.camera.on_floor(spot.x, spot.depth), magnification(spot.depth))
-  strength = 0.58 * room.sun().clearness(spot.x)
-  pen.save()
-  pen.transform(scale, 0, 0, scale, foot.x, foot.y)
-  painter.glow(point(0.0, -1.0), point(88.0, 15.0), hex(0x140c08), 0.6)
+  (spot, figure, clock) = (room.cat.spot(), room.figure, room.seconds())
+  light = Light { stripes, lighting, spot, strength: 0.58 * room.sun().clearness(spot.x) }
+  painter.placed(painter.camera.on_floor(spot.x, spot.depth), magnification(spot.depth), () => {
+    painter.glow(point(0.0, -1.0), point(88.0, 15.0), hex(0x140c08), 0.6)
+    back = turned((figure.pose.hip + figure.pose.chest) / 2.0, figure.facing)
+    painter.inside(paint_body(painter, figure, clock), () => light.drape(painter, back, 62.0))
 
-  back = turned((pose.hip + pose.chest) / 2.0, room.figure.facing)
-  painter.inside(paint_body(painter, room.figure, room.seconds()), () => {
-    shape = stripes_shape(stripes, landing => draped(landing, spot, back, 62.0))
-    shine_on(painter, shape, lighting, strength)
+    (head, tilt) = (turned(figure.pose.head, figure.facing), figure.pose.head_tilt * figure.facing)
+    silhouette = Path2D()
+    painter.placed(head, 1.0, () => {
+      painter.pen.rotate(tilt)
+      (cos, sin) = (tilt.cos(), tilt.sin())
+      silhouette.add_path(
+        paint_head(painter),
+        a: cos,
+        b: sin,
+        c: -sin,
+        d: cos,
+        e: head.x,
+        f: head.y,
+      )
+    })
+
+    painter.inside(silhouette, () => light.drape(painter, head, 30.0))
+    painter.placed(head, 1.0, () => {
+      paint_thoughts(painter, room.mood(), clock)
+      painter.pen.rotate(tilt)
+      paint_features(painter, figure.pose, clock)
+    })
+  })
+}
+
+// The sunlight around a cat that's at `spot`.
+data Light { stripes: [List<Spot>], lighting: Lighting, spot: Spot, strength: F64 }
+
+// Lays the stripes over a rounded part of the cat, so that they droop on each side of its middle.
+fn Light.drape(self, painter: Painter, middle: Point, radius: F64) {
+  shape = stripes_shape(@stripes, landing => {
+    x = landing.x - @spot.x
+    droop = min(((x - middle.x) / radius).powi(2), 2.5) * radius * 0.3
+    point(x, middle.y + 6.0 - (landing.depth - @spot.depth) * 0.62 - droop)
   })
 
-  head = turned(pose.head, room.figure.facing)
-  pen.translate(head.x, head.y)
-  pen.rotate(pose.head_tilt * room.figure.facing)
-  painter.inside(paint_head(painter), () => {
-    pen.rotate(-pose.head_tilt * room.figure.facing)
-    shape = stripes_shape(stripes, landing => draped(landing, spot, head, 30.0) - head)
-    shine_on(painter, shape, lighting, strength)
-  })
+  shine_on(painter, shape, @lighting, @strength)
+}
 
-  paint_features(painter, pose, room.seconds())
-  pen.restore()
+pub fn is_on_cat(camera: Camera, room: Room, at: Point) -> Bool {
+  spot = room.cat.spot()
+  offset = (at - camera.on_floor(spot.x, spot.depth)) / magnification(spot.depth)
+  offset.x.abs() <= 72.0 and -10.0 <= offset.y <= max(room.figure.pose.head.y + 30.0, 64.0)
 }
 
 // The part of the floor that the cat keeps the sun off.

@@ -1,7 +1,6 @@
-// The cat's body, legs and tail, and the stripes of sun that curve over them.
+// The cat's body, legs and tail.
 import browser
 import math { pi }
-import ../room/day { Spot }
 import ../room/geometry { Point, point }
 import ../room/pose { Figure, Pose }
 import ./color { Color, hex }
@@ -80,10 +79,3 @@ fn tail(pose: Pose, facing: F64, clock: F64) -> List<(Path2D, Color)> {
 }
 
 pub fn turned(at: Point, facing: F64) -> Point { point(at.x * facing, at.y) }
-
-// Where the light that was heading for `spot` shows on a rounded part of a cat that's at `cat`.
-pub fn draped(spot: Spot, cat: Spot, middle: Point, radius: F64) -> Point {
-  x = spot.x - cat.x
-  droop = min(((x - middle.x) / radius).powi(2), 2.5) * radius * 0.3
-  point(x, middle.y + 6.0 - (spot.depth - cat.depth) * 0.62 - droop)
-}

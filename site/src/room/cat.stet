@@ -13,7 +13,18 @@ const stretch_seconds = 0.9
 // The cat stays awake this long after it has arrived or been disturbed.
 const wakeful_seconds = 2.0
 
-pub type Mood = stretching | walking | tempted | watchful | sulking | dozing | basking | sleeping
+pub const purr_seconds = 2.4
+
+pub type Mood =
+  | stretching
+  | walking
+  | purring
+  | tempted
+  | watchful
+  | sulking
+  | dozing
+  | basking
+  | sleeping
 
 // A journey always ends at the chosen patch, so it has no goal of its own.
 type Journey { at: Spot, seconds: F64 = 0.0 }
@@ -30,6 +41,7 @@ pub type Cat {
 
   pub readonly faces_left: Bool = false,
   calm_seconds: F64 = wakeful_seconds,
+  purr_left: F64 = 0.0,
 }
 
 pub fn Cat.new(patch: Patch) -> Cat { Cat { choice: Choice(patch) } }
@@ -42,6 +54,7 @@ pub fn Cat.glance(edit self, sunshine: Sunshine) {
   @sunshine = sunshine[@choice.patch]
   @warmth += (F64(@sunshine) - @warmth) * glance_seconds
   @calm_seconds += glance_seconds
+  @purr_left = max(@purr_left - glance_seconds, 0.0)
 }
 
 fn Cat.consider(edit self, sunshine: Sunshine) {
@@ -69,11 +82,19 @@ fn Cat.travel(edit self) {
 
 pub fn Cat.disturb(edit self) { @calm_seconds = 0.0 }
 
+// Returns whether this starts a purr. No amount of stroking will keep the cat from the sun.
+pub fn Cat.stroke(edit self) -> Bool {
+  if @journey is not none or @purr_left > 0.0 { return false }
+  @purr_left = purr_seconds
+  true
+}
+
 pub fn Cat.mood(self, is_daytime: Bool) -> Mood {
   if @journey is some(journey) {
     return if journey.seconds < stretch_seconds { :stretching } else { :walking }
   }
 
+  if @purr_left > 0.0 { return :purring }
   if @choice.temptation() > 0.3 { return :tempted }
   if @calm_seconds < wakeful_seconds { return :watchful }
   if not is_daytime { return :sleeping }

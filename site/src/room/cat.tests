@@ -38,3 +38,14 @@ test "the cat dozes in some sun, and in none it sulks by day and sleeps by night
   watch(edit cat, 5, 0, 200)
   expect cat.mood(true) == :sulking and cat.mood(false) == :sleeping
 }
+
+test "a cat that's being stroked still leaves for the sun" {
+  var cat = Cat(5)
+  expect cat.stroke() and not cat.stroke() and cat.mood(true) == :purring
+  for _ in 0..125 {
+    _ = cat.stroke()
+    watch(edit cat, 9, 100, 1)
+  }
+
+  expect cat.mood(true) == :stretching
+}

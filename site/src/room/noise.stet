@@ -1,4 +1,5 @@
 // The things in the room that can be heard, and the tones that each is made of.
+import math { pi }
 import ../rules/column { Lift, gathered_count }
 
 pub type Noise =
@@ -6,6 +7,7 @@ pub type Noise =
   | clack(slat: Int)  // The rail has picked up this slat, or left it on its rung.
   | thud              // The rail has dropped to the bottom.
   | tick              // The wand's gear has turned a tooth.
+  | purr
 
 // What's heard as one end of the rail goes from one height to another in a single step.
 pub fn rail_noises(before: Lift, after: Lift) -> List<Noise> {
@@ -48,6 +50,12 @@ pub fn Noise.tones(self) -> List<Tone> {
       Tone { hertz: 310.0, volume: 0.1, seconds: 0.07 },
     ]
     :tick => [Tone { hertz: 1500.0, volume: 0.04, seconds: 0.02 }]
+
+    // A purr is a train of soft thumps, which swells twice as the cat breathes.
+    :purr => List.filled_by(52, thump => {
+      swell = (F64(thump) * pi / 26.0).sin().abs()
+      Tone { hertz: 130.0, volume: 0.01 + 0.14 * swell, seconds: 0.07, delay: F64(thump) / 24.0 }
+    })
   }
 }
 

@@ -111,6 +111,7 @@ table pose_for(mood: Mood) -> Pose {
   :stretching          => bowing
   :walking             => standing
   :tempted             => Pose { ..loaf, head: point(40.0, 63.0), head_tilt: 0.22, eyes_open: 1.0 }
+  :purring             => Pose { ..loaf, head: point(43.0, 58.0), head_tilt: 0.4, eyes_open: 0.0 }
   :watchful            => loaf
   :sulking             => sitting
   :dozing or :sleeping => curled

@@ -71,6 +71,10 @@ pub fn Room.lift_finger(edit self, id: Int) {
   if edit @fingers.get(id) is some(finger) { finger.lift() }
 }
 
+pub fn Room.stroke_cat(edit self) {
+  if @cat.stroke() { @noises.push(:purr) }
+}
+
 // Runs a finger down all of the slats, at a stroll.
 pub fn Room.strum(edit self) {
   @fingers[strumming_finger] = Finger(point(40.0, head_y), @slats, speed: 640.0)
