@@ -38,6 +38,13 @@ h1 { margin: 0; font-size: 1.35rem; font-style: italic; font-weight: 500; line-h
 
 small { color: var(--dim-cream); font-size: 0.8rem; font-variant-numeric: tabular-nums }
 
+.tries { display: grid; gap: 0.3rem; margin: 0.3rem 0 0; padding: 0; list-style: none; font-size: 0.9rem }
+.tries li { display: none; gap: 0.5rem; align-items: center; margin: 0; color: var(--dim-cream) }
+.tries li.next { display: flex; color: var(--sun) }
+.tries li.done { text-decoration: line-through #cfd2c280 }
+.tries li.done svg { color: var(--sun) }
+.tries svg { flex: none }
+
 .controls { grid-area: controls; display: grid; gap: 0.6rem; padding: 0.7rem 1rem }
 
 .news { display: grid; grid-template-columns: 1fr 8.4rem; gap: 0.1rem 0.6rem; align-items: center }
@@ -70,6 +77,11 @@ small { color: var(--dim-cream); font-size: 0.8rem; font-variant-numeric: tabula
   main { grid-template: "stage header" auto "stage controls" minmax(0, 1fr) / minmax(0, 1fr) 19rem }
   header { padding-top: 1rem }
   .controls { align-content: start; overflow-y: auto }
+}
+
+@media (orientation: landscape) and (min-height: 560px) {
+  .tries { margin-top: 1rem }
+  .tries li { display: flex }
 }
 
 /* With enough width, the room fills the window and they hang on its wall. */

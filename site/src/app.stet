@@ -1,6 +1,7 @@
 import ./controls { Controls }
 import ./sound
 import ./stage { Stage }
+import ./things_to_try { ThingsToTry }
 
 view Page() {
   <main
@@ -11,6 +12,7 @@ view Page() {
   >
     <header>
       <h1>"Fiddling With the Blinds"</h1>
+      <ThingsToTry/>
     </header>
     <Stage/>
     <Controls/>

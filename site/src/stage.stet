@@ -7,6 +7,7 @@ import ./room/cord { Side }
 import ./room/geometry { Point }
 import ./room/hands { Hands, Target, target_at }
 import ./room/room { Room }
+import ./room/tries { Tries }
 import ./sound
 
 // A hidden tab gets no frames, so a long gap counts as this many milliseconds.
@@ -16,6 +17,7 @@ const longest_frame = 100.0
 const top_density = 2.0
 
 pub var room = Room()
+pub var tries = Tries()
 var hands = Hands()
 var cursor: Literal = "default"
 
@@ -91,11 +93,16 @@ fn animate(canvas: HTMLCanvasElement) {
   loop {
     paint(canvas, pen)
     now = await Window.next_frame()
-    seconds = min(now - last_frame, longest_frame) / 1000.0
-    @room.advance(seconds)
-    sound.play(@room.take_noises(), seconds)
+    advance(min(now - last_frame, longest_frame) / 1000.0)
     last_frame = now
   }
+}
+
+fn advance(seconds: F64) {
+  @room.advance(seconds)
+  noises = @room.take_noises()
+  sound.play(noises, seconds)
+  @tries.notice(@room, noises)
 }
 
 fn paint(canvas: HTMLCanvasElement, pen: CanvasRenderingContext2D) {

@@ -1,0 +1,59 @@
+import test_tabs { BrowserTab, css, wait }
+import ./helpers { open_room, point_at, press_at }
+
+with test_tabs
+
+fn ticked(tab: BrowserTab) -> List<Text> {
+  tab.texts(css(".tries .done")).map(line => Text(line.cut(' ').0))
+}
+
+test "waiting or tapping ticks nothing off, and a phone shows just the next thing" {
+  tab = open_room()
+  for _ in 0..6 {
+    press_at(tab, 0.0, 300.0)
+    tab.pointer_up()
+    wait(200ms)
+  }
+
+  expect ticked(tab).is_empty() and tab.texts(css(".tries li")).size == 7
+  tab.resize(390, 760)
+  expect tab.texts(css(".tries li")) == ["Run a finger down the slats"]
+  tab.click("Strum")
+  wait(500ms)
+  expect tab.texts(css(".tries li")) == ["Press and hold to bend a peephole"]
+}
+
+test "doing what the list says ticks off each thing in turn" {
+  set_time_limit(120s)
+  tab = open_room()
+  press_at(tab, 0.0, 400.0)
+  point_at(tab, 0.0, 200.0)
+  wait(200ms)
+  expect ticked(tab) == ["Run"]
+  wait(600ms)
+  tab.pointer_up()
+  expect ticked(tab) == ["Run", "Press"]
+
+  press_at(tab, 285.0, 365.0)
+  point_at(tab, 285.0, 100.0)
+  tab.pointer_up()
+  wait(200ms)
+  expect ticked(tab) == ["Run", "Press", "Pull"]
+  press_at(tab, -214.0, 245.0)
+  tab.pointer_up()
+  wait(8s)
+  expect ticked(tab) == ["Run", "Press", "Pull", "Tap", "Give"]
+
+  tab.type("Time", "52")
+  tab.click("Let down")
+  press_at(tab, 0.0, 237.0)
+  wait(8s)
+  tab.pointer_up()
+  expect ticked(tab) == ["Run", "Press", "Pull", "Tap", "Give", "Lure"]
+  expect not tab.is_visible("“Sorry, what was that last bit?”")
+
+  // The peephole's light landed straight ahead, 320 from the wall.
+  press_at(tab, 0.0, -190.0)
+  wait(200ms)
+  expect tab.is_visible("“Sorry, what was that last bit?”")
+}
