@@ -2,6 +2,7 @@
 import browser
 import ../room/day { Spot }
 import ../room/geometry { Point, point }
+import ../room/pose { Figure }
 import ../room/room { Room }
 import ./camera { Camera, magnification }
 import ./cat_body { paint_body, turned }
@@ -20,29 +21,23 @@ pub fn paint_cat(painter: Painter, room: Room, stripes: [List<Spot>], lighting: 
     back = turned((figure.pose.hip + figure.pose.chest) / 2.0, figure.facing)
     painter.inside(paint_body(painter, figure, clock), () => light.drape(painter, back, 62.0))
 
-    (head, tilt) = (turned(figure.pose.head, figure.facing), figure.pose.head_tilt * figure.facing)
-    silhouette = Path2D()
-    painter.placed(head, 1.0, () => {
-      painter.pen.rotate(tilt)
-      (cos, sin) = (tilt.cos(), tilt.sin())
-      silhouette.add_path(
-        paint_head(painter),
-        a: cos,
-        b: sin,
-        c: -sin,
-        d: cos,
-        e: head.x,
-        f: head.y,
-      )
-    })
-
-    painter.inside(silhouette, () => light.drape(painter, head, 30.0))
-    painter.placed(head, 1.0, () => {
-      paint_thoughts(painter, room.mood(), clock)
-      painter.pen.rotate(tilt)
-      paint_features(painter, figure.pose, clock)
-    })
+    head = turned(figure.pose.head, figure.facing)
+    painter.placed(head, 1.0, () => paint_whole_head(painter, figure, light, clock))
+    painter.placed(head, 1.0, () => paint_thoughts(painter, room.mood(), clock))
   })
+}
+
+fn paint_whole_head(painter: Painter, figure: Figure, light: Light, clock: F64) {
+  (head, tilt) = (turned(figure.pose.head, figure.facing), figure.pose.head_tilt * figure.facing)
+  painter.pen.rotate(tilt)
+  painter.inside(paint_head(painter), () => {
+    // The stripes stay level, however the head is tilted.
+    painter.pen.rotate(-tilt)
+    painter.pen.translate(-head.x, -head.y)
+    light.drape(painter, head, 30.0)
+  })
+
+  paint_features(painter, figure.pose, clock)
 }
 
 // The sunlight around a cat that's at `spot`.

@@ -21,4 +21,4 @@ pub fn Lighting.of(sun: Sun, openings: [Band]) -> Lighting {
 }
 
 // The slats have the daylight right behind them.
-pub fn Lighting.on_slats(self) -> Color { darkness * 0.8 + @direct * 0.25 + @ambient * 0.36 }
+pub fn Lighting.on_slats(self) -> Color { darkness * 0.62 + @direct * 0.33 + @ambient * 0.4 }

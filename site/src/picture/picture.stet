@@ -16,11 +16,7 @@ import ./venetian { paint_blinds }
 
 // `density` is how many of the canvas's own pixels there are to a CSS pixel.
 pub fn paint(pen: CanvasRenderingContext2D, camera: Camera, density: F64, room: Room) {
-  (zoom, origin) = (camera.zoom() * density, camera.origin() * density)
-  pen.set_transform(zoom, 0, 0, -zoom, origin.x, origin.y)
-  pen.line_cap = :round
-  pen.line_join = :round
-
+  set_up(pen, camera, density)
   openings = room.openings()
   lighting = Lighting.of(room.sun(), openings)
   stripes = stripes_of(room.sun(), openings)
@@ -28,10 +24,8 @@ pub fn paint(pen: CanvasRenderingContext2D, camera: Camera, density: F64, room: 
 
   interior.paint_wall(painter)
   interior.paint_floor(painter)
-  painter.outside(
-    cat_shadow(painter, room),
-    () => paint_floor_light(painter, stripes, lighting, room.sun()),
-  )
+  shadow = cat_shadow(painter, room)
+  painter.outside(shadow, () => paint_floor_light(painter, stripes, lighting, room.sun()))
   interior.paint_frame(painter)
   painter.inside(interior.glass(), () => paint_street(painter, room))
   paint_blinds(painter.under(lighting.on_slats()), room)
@@ -44,4 +38,12 @@ pub fn paint(pen: CanvasRenderingContext2D, camera: Camera, density: F64, room: 
   paint_cat(painter, room, stripes, lighting)
   paint_air(painter, room.sun(), openings, lighting, room.seconds())
   paint_vignette(painter)
+}
+
+// Has the pen draw in the wall's millimeters, with y pointing up.
+fn set_up(pen: CanvasRenderingContext2D, camera: Camera, density: F64) {
+  (zoom, origin) = (camera.zoom() * density, camera.origin() * density)
+  pen.set_transform(zoom, 0, 0, -zoom, origin.x, origin.y)
+  pen.line_cap = :round
+  pen.line_join = :round
 }
