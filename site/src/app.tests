@@ -112,3 +112,18 @@ test "the cat purrs when it's stroked, but not when the floor is" {
   point_at(tab, 90.0, -180.0)
   expect tab.is_visible("The cat is dozing.")
 }
+
+test "a cord is let go when the window loses the focus, and the right button grabs nothing" {
+  tab = open_room()
+  press_at(tab, 285.0, 365.0)
+  point_at(tab, 285.0, 273.0)
+  tab.hide()
+  tab.show()
+  point_at(tab, 285.0, 50.0)
+  tab.pointer_up()
+  expect tab.value("Right cord") == "25"
+
+  point_at(tab, -214.0, 245.0)
+  tab.right_click(canvas)
+  expect tab.value("Twist") == "25"
+}

@@ -41,6 +41,7 @@ pub view Stage() {
     on.pointermove={move_pointer(event)}
     on.pointerup={@hands.lift(edit @room, event.id)}
     on.pointercancel={@hands.release(edit @room, event.id)}
+    on.contextmenu={if @hands.is_holding() { event.prevent_default() }}
   ></canvas>
 }
 

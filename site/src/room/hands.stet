@@ -72,4 +72,7 @@ pub fn Hands.release_all(edit self, edit room: Room) {
   for id in @grips.keys() { @release(edit room, id) }
 }
 
+// While this is true, a long press is part of the game and shouldn't open the browser's menu.
+pub fn Hands.is_holding(self) -> Bool { not @grips.is_empty() }
+
 pub fn Hands.is_pulling(self) -> Bool { @grips.any((_, grip) => grip is not :finger) }

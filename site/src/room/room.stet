@@ -84,11 +84,12 @@ pub fn Room.strum(edit self) {
 
 pub fn Room.is_propped_open(self) -> Bool { @fingers.has(peeking_finger) }
 
-// The peephole goes halfway down the slats, wherever they've been hauled to.
 pub fn Room.toggle_peephole(edit self) {
-  if @fingers.swap_remove(peeking_finger) is not none { return }
-  @put_finger(peeking_finger, point(0.0, mix(@slats.straight_y(0, 0.0), head_y, 0.5)))
+  if @fingers.swap_remove(peeking_finger) is none { @put_finger(peeking_finger, @halfway_down()) }
 }
+
+// The button's peephole keeps to the middle of the slats, wherever they're hauled to.
+fn Room.halfway_down(self) -> Point { point(0.0, mix(@slats.straight_y(0, 0.0), head_y, 0.5)) }
 
 // The noises since this was last called.
 pub fn Room.take_noises(edit self) -> List<Noise> { replace(edit @noises, []) }
@@ -126,6 +127,7 @@ fn Room.step_tackle(edit self) {
 }
 
 fn Room.step_fingers(edit self) -> List<Press> {
+  @move_finger(peeking_finger, @halfway_down())
   var held = List<Press>(), plucked = replace(edit @taps, [])
   for _, edit finger in @fingers {
     touch = finger.step(@slats)

@@ -61,3 +61,12 @@ test "a strum is heard from the top slat to the bottom one, and then the room is
   room.advance(1.0)
   expect room.take_noises().is_empty()
 }
+
+test "the button's peephole is still there after the rail is hauled past it" {
+  var room = Room()
+  room.toggle_peephole()
+  room.advance(1.0)
+  for side in Side.all { room.pull_cord(side, 0.7) }
+  room.advance(2.0)
+  expect room.openings().any(band => band.low[12] > 257.0 and band.high[12] - band.low[12] > 40.0)
+}
