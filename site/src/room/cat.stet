@@ -1,5 +1,5 @@
 // The cat. Its Choice says where to be, and the rest is how it gets there and what it does then.
-import ../rules/choice { Choice }
+import ../rules/choice { Choice, has_led, patience }
 import ../rules/patches { Patch, Percent, Sunshine }
 import ./day { Spot }
 import ./geometry { point }
@@ -43,6 +43,10 @@ pub type Cat {
   calm_seconds: F64 = wakeful_seconds,
   purr_left: F64 = 0.0,
 }
+  // Nothing but a glance at the floor can change the cat's patch, or move it.
+  claim every pub method except [glance] {
+    @choice.patch == old @choice.patch and identical(@journey, old @journey)
+  }
 
 pub fn Cat.new(patch: Patch) -> Cat { Cat { choice: Choice(patch) } }
 
@@ -50,6 +54,14 @@ pub fn Cat.spot(self) -> Spot { @journey?.at else spot_of(@choice.patch) }
 
 // The cat doesn't compare patches on the way to one, so its wait begins when it lies down.
 pub fn Cat.glance(edit self, sunshine: Sunshine) {
+  spec here = old @choice.patch
+  spec seen = old @choice.glances + [sunshine]
+  claim if @choice.patch != here { has_led(seen, @choice.patch, here, patience) }
+
+  // It gets up just when it has chosen a new patch, and doesn't change its mind on the way.
+  claim if old @journey is none { (@journey is none) == (@choice.patch == here) }
+  claim if old @journey is not none { @choice.patch == here }
+
   if @journey is none { @consider(sunshine) } else { @travel() }
   @sunshine = sunshine[@choice.patch]
   @warmth += (F64(@sunshine) - @warmth) * glance_seconds

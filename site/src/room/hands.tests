@@ -1,3 +1,6 @@
+import ../rules/blinds { last_station, station_count }
+import ../rules/column { slat_count }
+import ./bands { slat_band }
 import ./geometry { point }
 
 test "each cord lifts its own end of the rail, even with both held at once" {
@@ -48,4 +51,58 @@ test "a tap on the wand flips the slats, but a drag or an interrupted tap doesn'
     hands.lift(edit room, 1)
     expect room.wand.twist == expected
   }
+}
+
+// A place that's at most a little way off the window, in steps of two centimeters.
+data Place { column: Int where -17 <= it <= 17, row: Int where -5 <= it <= 25 }
+
+type Fiddle =
+  | press(is_left_hand: Bool, at: Place)
+  | grab(is_left_hand: Bool, side: Side)
+  | drag(is_left_hand: Bool, to: Place)
+  | lift(is_left_hand: Bool)
+  | twist
+  | pause
+
+fn fiddle(edit room: Room, edit hands: Hands, what: Fiddle) {
+  match what {
+    :press(hand, at) => hands.press(edit room, Int(hand), at.point())
+    :grab(hand, side) => hands.press(edit room, Int(hand), room.cord(side).tassel())
+    :drag(hand, to) => hands.drag(edit room, Int(hand), to.point())
+    :lift(hand) => hands.lift(edit room, Int(hand))
+    :twist => room.wand.flip()
+    :pause => room.advance(0.4)
+  }
+
+  room.advance(0.06)
+}
+
+fn Place.point(self) -> Point { point(F64(@column), F64(@row)) * 20.0 }
+
+// This goes by the strips that are drawn, and not by the heights that the proofs are about.
+fn expect_drawn_in_order(room: Room) {
+  faces =
+    List.filled_by(slat_count, slat => slat_band(room.slats.blinds, slat, room.wand.twists[slat]))
+  for slat in 1..slat_count {
+    (under, over) = (faces[slat - 1], faces[slat])
+    expect every at in 0..station_count {
+      under.low[at] < over.low[at] and under.high[at] < over.high[at]
+    }
+  }
+}
+
+test "whatever two hands do, the slats are drawn in order and then spring straight" (
+  fiddles: List<Fiddle>,
+) {
+  set_time_limit(120s)
+  var room = Room(), hands = Hands()
+  for what in fiddles {
+    fiddle(edit room, edit hands, what)
+    expect_drawn_in_order(room)
+  }
+
+  hands.release_all(edit room)
+  room.advance(3.5)
+  expect room.fingers.is_empty()
+  expect every slat in 0..slat_count { room.slats.bend(slat, last_station / 2).abs() < 1.0 }
 }

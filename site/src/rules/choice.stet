@@ -16,7 +16,7 @@ pub type Choice {
   streaks: List<Streak>,
 
   // Every glance since the cat chose its patch. Only the proofs keep this.
-  glances: ProofOnly<List<Sunshine>>,
+  pub readonly glances: ProofOnly<List<Sunshine>>,
 }
   claim @streaks.size == patch_count
   claim every other in 0..patch_count {
@@ -25,7 +25,7 @@ pub type Choice {
   }
 
 // Whether `other` was sunnier than `here` at every one of the last `count` glances.
-spec fn has_led(glances: [Sunshine], other: Int, here: Int, count: Int) -> Bool {
+pub spec fn has_led(glances: [Sunshine], other: Int, here: Int, count: Int) -> Bool {
   count <= glances.size and every at in glances.size - count..glances.size {
     glances[at][other] >= glances[at][here] + margin
   }
