@@ -87,7 +87,7 @@ test "each gap throws a stripe on the floor, and each slat a shadow" {
 
 test "the cat is drawn in stripes, until it walks off to the sun under the raised blinds" {
   tab = open_room()
-  expect is_cat(tab, 66.0, 320.0) and not is_cat(tab, -102.0, 140.0)
+  expect is_cat(tab, 66.0, 320.0) and not is_cat(tab, -130.0, 140.0)
   flank = List.filled_by(8, step => color(tab, 55.0, -195.0 + 2.0 * F64(step)).r)
   expect (flank.max() else 0) - (flank.min() else 0) > 60
 
@@ -97,7 +97,7 @@ test "the cat is drawn in stripes, until it walks off to the sun under the raise
   wait(2s)
   expect is_cat(tab, 66.0, 320.0)
   wait(5s)
-  expect not is_cat(tab, 66.0, 320.0) and is_cat(tab, -102.0, 140.0)
+  expect not is_cat(tab, 66.0, 320.0) and is_cat(tab, -130.0, 140.0)
 }
 
 test "the cat purrs when it's stroked, but not when the floor is" {
