@@ -1,6 +1,6 @@
 // The cat. Its Choice says where to be, and the rest is how it gets there and what it does then.
 import ../rules/choice { Choice, has_led, patience }
-import ../rules/patches { Patch, Percent, Sunshine }
+import ../rules/patches { Patch, Percent, Sunshine, patch_count }
 import ./day { Spot }
 import ./geometry { point }
 import ./sunshine { spot_of }
@@ -45,7 +45,7 @@ pub type Cat {
 }
   // Nothing but a glance at the floor can change the cat's patch, or move it.
   claim every pub method except [glance] {
-    @choice.patch == old @choice.patch and identical(@journey, old @journey)
+    identical(@choice, old @choice) and identical(@journey, old @journey)
   }
 
 pub fn Cat.new(patch: Patch) -> Cat { Cat { choice: Choice(patch) } }
@@ -60,7 +60,17 @@ pub fn Cat.glance(edit self, sunshine: Sunshine) {
 
   // It gets up just when it has chosen a new patch, and doesn't change its mind on the way.
   claim if old @journey is none { (@journey is none) == (@choice.patch == here) }
-  claim if old @journey is not none { @choice.patch == here }
+  claim if old @journey is not none { identical(@choice, old @choice) }
+
+  // While it's lying down, every glance counts once, and a patch that has won is never passed up.
+  claim if old @journey is none {
+    (if @journey is none { @choice.glances == seen } else { @choice.glances.is_empty() })
+      and every other in 0..patch_count {
+        if has_led(seen, other, here, patience) {
+          @journey is not none and sunshine[@choice.patch] >= sunshine[other]
+        }
+      }
+  }
 
   if @journey is none { @consider(sunshine) } else { @travel() }
   @sunshine = sunshine[@choice.patch]

@@ -1,5 +1,3 @@
-import ../rules/patches { patch_count }
-
 // Shows the cat a floor that's dark but for one patch.
 fn watch(edit cat: Cat, lit: Patch, percent: Percent, glances: Int) {
   sunshine = List.filled_by(patch_count, patch => if patch == lit { percent } else { Percent(0) })
