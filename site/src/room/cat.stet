@@ -42,11 +42,54 @@ pub type Cat {
   pub readonly faces_left: Bool = false,
   calm_seconds: F64 = wakeful_seconds,
   purr_left: F64 = 0.0,
+
+  // Every glance of its life, even those on the way to a patch. Only the proofs keep this.
+  pub readonly glances: ProofOnly<List<Sunshine>> = proof_only([]),
 }
   // Nothing but a glance at the floor can change the cat's patch, or move it.
-  claim every pub method except [glance] {
-    identical(@choice, old @choice) and identical(@journey, old @journey)
+  claim every pub method except [glance] { is_unmoved(old self, self) }
+
+// The cat is where it was, and its wait has neither gone on nor started again.
+pub spec fn is_unmoved(before: Cat, after: Cat) -> Bool {
+  identical(after.choice, before.choice)
+    and identical(after.journey, before.journey)
+    and after.glances == before.glances
+}
+
+// The cat has taken just one glance, which showed it `sunshine`, and has kept to its rules.
+pub spec fn has_glanced(before: Cat, after: Cat, sunshine: Sunshine) -> Bool {
+  after.glances == before.glances + [sunshine]
+    and if before.journey is none {
+      has_considered(before, after, sunshine)
+    } else {
+      // It doesn't change its mind on the way.
+      identical(after.choice, before.choice)
+    }
+}
+
+// What one glance does to a cat that's lying down.
+spec fn has_considered(before: Cat, after: Cat, sunshine: Sunshine) -> Bool {
+  (here, chosen) = (before.choice.patch, after.choice.patch)
+  seen = before.choice.glances + [sunshine]
+
+  // It stays and remembers the glance, or gets up for a patch that has stayed sunnier.
+  is_fair = if chosen == here {
+    after.journey is none and after.choice.glances == seen
+  } else {
+    has_led(seen, chosen, here, patience)
+      and after.journey is not none
+      and after.choice.glances.is_empty()
   }
+
+  // A patch that has won is passed up only for one that's as sunny.
+  is_keen = every other in 0..patch_count {
+    if has_led(seen, other, here, patience) {
+      chosen != here and sunshine[chosen] >= sunshine[other]
+    }
+  }
+
+  is_fair and is_keen and identical(after.spot(), before.spot())
+}
 
 pub fn Cat.new(patch: Patch) -> Cat { Cat { choice: Choice(patch) } }
 
@@ -54,24 +97,9 @@ pub fn Cat.spot(self) -> Spot { @journey?.at else spot_of(@choice.patch) }
 
 // The cat doesn't compare patches on the way to one, so its wait begins when it lies down.
 pub fn Cat.glance(edit self, sunshine: Sunshine) {
-  spec here = old @choice.patch
-  spec seen = old @choice.glances + [sunshine]
-  claim if @choice.patch != here { has_led(seen, @choice.patch, here, patience) }
+  claim has_glanced(old self, self, sunshine)
 
-  // It gets up just when it has chosen a new patch, and doesn't change its mind on the way.
-  claim if old @journey is none { (@journey is none) == (@choice.patch == here) }
-  claim if old @journey is not none { identical(@choice, old @choice) }
-
-  // While it's lying down, every glance counts once, and a patch that has won is never passed up.
-  claim if old @journey is none {
-    (if @journey is none { @choice.glances == seen } else { @choice.glances.is_empty() })
-      and every other in 0..patch_count {
-        if has_led(seen, other, here, patience) {
-          @journey is not none and sunshine[@choice.patch] >= sunshine[other]
-        }
-      }
-  }
-
+  @glances = proof_only(@glances + [sunshine])
   if @journey is none { @consider(sunshine) } else { @travel() }
   @sunshine = sunshine[@choice.patch]
   @warmth += (F64(@sunshine) - @warmth) * glance_seconds

@@ -1,6 +1,6 @@
 // Everything that moves, and how one part drives the next.
 import ./bands { Band }
-import ./cat { Cat, Mood, glance_seconds }
+import ./cat { Cat, Mood, glance_seconds, has_glanced, is_unmoved }
 import ./cord { Cord, Side }
 import ./day { Sun }
 import ./finger { Finger, tap }
@@ -39,6 +39,15 @@ pub type Room {
   steps_taken: Int = 0,
   spare_seconds: F64 = 0.0,  // This is time that has passed, but not enough of it for a step.
 }
+  // The cat has been here from the start, and has glanced at every fifth step and at no other time.
+  claim @steps_taken >= 0 and @cat.glances.size == @steps_taken / 5
+
+  // Only time moves the cat, and nothing that the player does makes time pass.
+  claim every method except [advance, step] {
+    is_unmoved(old @cat, @cat)
+      and @steps_taken == old @steps_taken
+      and identical(@spare_seconds, old @spare_seconds)
+  }
 
 // Someone has already left the blinds crooked.
 pub fn Room.new() -> Room {
@@ -104,13 +113,25 @@ pub fn Room.advance(edit self, seconds: F64) {
 }
 
 fn Room.step(edit self) {
-  @steps_taken += 1
+  claim @steps_taken == old @steps_taken + 1
+
+  // What the cat sees is the sun as it is now, through the blinds as they are now.
+  claim if @steps_taken % 5 == 0 {
+    has_glanced(old @cat, @cat, sunshine.measure(@sun(), @openings()))
+  } else {
+    is_unmoved(old @cat, @cat)
+  }
+
   @hour = day.later(@hour, step_seconds)
   @step_tackle()
   presses = @step_fingers()
   @slats.step(@cord(:left).rail(), @cord(:right).rail(), presses)
   @suspicion = mix(@suspicion, if @is_peeking() { 1.0 } else { 0.0 }, 1.5 * step_seconds)
-  if @steps_taken % steps_per_glance == 0 { @cat.glance(sunshine.measure(@sun(), @openings())) }
+  if (@steps_taken + 1) % steps_per_glance == 0 {
+    @cat.glance(sunshine.measure(@sun(), @openings()))
+  }
+
+  @steps_taken += 1
   @figure.follow(@cat, @mood(), step_seconds)
 }
 
