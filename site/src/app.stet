@@ -1,7 +1,13 @@
 import ./controls { Controls }
+import ./room/room { Room }
 import ./sound
+import ./stage
 import ./stage { Stage }
 import ./things_to_try { ThingsToTry }
+
+// No handler can hurry the room along, or swap it for a new one, so none can move the cat.
+claim never uses Room.advance except [stage.animate]
+claim never uses Room.new except [stage.first_room]
 
 view Page() {
   <main

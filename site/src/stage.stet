@@ -16,10 +16,13 @@ const longest_frame = 100.0
 // More pixels than this to a CSS pixel would cost frames, and look no better.
 const top_density = 2.0
 
-pub var room = Room()
+pub var room = first_room()
 pub var tries = Tries()
 var hands = Hands()
 var cursor: Literal = "default"
+
+// This has a name so that app.stet can rule out every other way to get a new room.
+fn first_room() -> Room { Room() }
 
 pub fn pull_cord(side: Side, pull: F64) { @room.pull_cord(side, pull) }
 pub fn twist_to(twist: F64) { @room.wand.twist_to(twist) }
@@ -100,6 +103,9 @@ fn animate(canvas: HTMLCanvasElement) {
 }
 
 fn advance(seconds: F64) {
+  claim Room.advance.calls.size == 1
+  claim before Room.advance(_, passed) { identical(passed, seconds) }
+
   @room.advance(seconds)
   noises = @room.take_noises()
   sound.play(noises, seconds)

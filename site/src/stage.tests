@@ -1,5 +1,5 @@
-// These read back parts of the picture that no control reports.
-import test_tabs { wait }
+// These read back what no control reports: parts of the picture, and the pace of the frame loop.
+import test_tabs { BrowserTab, wait }
 import ./helpers { canvas, color, is_sunlit, open_room, point_at, press_at }
 
 with test_tabs
@@ -71,4 +71,53 @@ test "a narrow screen turns toward the cat" {
   middle_y = tab.bounding_box(canvas).height / 2.0
   found = tab.color_at(canvas, 358.0, middle_y + 75.0 + 185.0)
   expect found.b * 100 > found.r * 70
+}
+
+// Uses every control and gesture in 1.2 seconds, and leaves the rail where it was.
+fn fiddle(tab: BrowserTab) {
+  for button in ["Strum", "Peek", "Sound", "Let down"] { tab.click(button) }
+  for cord in ["Left cord", "Right cord"] { tab.type(cord, "40") }
+  tab.type("Twist", "100")
+  tab.type("Time", "52")
+
+  // The wand is tapped, and the cat is stroked.
+  for (x, y) in [(-214.0, 245.0), (85.0, -195.0)] {
+    press_at(tab, x, y)
+    tab.pointer_up()
+  }
+
+  expect tab.is_visible("The cat is purring.") and tab.value("Twist") == "0"
+
+  // The right cord is held out to the side, and swings back during a strum.
+  press_at(tab, 285.0, 300.0)
+  point_at(tab, 340.0, 300.0)
+  wait(600ms)
+  tab.pointer_up()
+  press_at(tab, 150.0, 400.0)
+  point_at(tab, 150.0, 200.0)
+  wait(600ms)
+  tab.pointer_up()
+}
+
+test "the cat waits two and a half seconds, at any frame rate and whatever the player does" {
+  set_time_limit(120s)
+  (frame_rate, is_fiddling) = each((10, false), (10, true), (30, false))
+  tab = open_room()
+
+  // Under the moon, the blinds are shut and raised so that only the first row will get full sun.
+  tab.type("Time", "0")
+  tab.type("Twist", "100")
+  for cord in ["Left cord", "Right cord"] { tab.type(cord, "40") }
+  wait(1s)
+  tab.set_frame_rate(frame_rate)
+  wait(200ms)
+
+  tab.type("Time", "52")
+  for _ in 0..2 {
+    if is_fiddling { fiddle(tab) } else { wait(1200ms) }
+  }
+
+  expect not tab.is_visible("The cat is getting up.")
+  wait(100ms)
+  expect tab.is_visible("The cat is getting up.")
 }

@@ -105,15 +105,28 @@ pub fn Room.take_noises(edit self) -> List<Noise> { replace(edit @noises, []) }
 
 // Steps are all one length, so the room behaves the same on every screen.
 pub fn Room.advance(edit self, seconds: F64) {
-  @spare_seconds += seconds
-  while @spare_seconds >= step_seconds {
-    @spare_seconds -= step_seconds
-    @step()
+  // The steps keep up with the clock, and never run ahead of it.
+  spec due = split_into_steps(old @spare_seconds + seconds)
+  claim @steps_taken == old @steps_taken + due.0 and identical(@spare_seconds, due.1)
+
+  (steps, spare) = split_into_steps(@spare_seconds + seconds)
+  @spare_seconds = spare
+  for _ in 0..steps { @step() }
+}
+
+// How many whole steps fit in a time, and the time that's left over.
+fn split_into_steps(seconds: F64) -> (Int, F64) {
+  claim if -1e-9 <= seconds <= 60.0 {
+    (steps, spare) = result
+    -1e-9 <= spare <= 0.004 + 1e-9 and (F64(steps) * 0.004 + spare - seconds).abs() <= 1e-9
   }
+
+  steps = max((seconds / step_seconds).floor().to_int_clamped(), 0)
+  (steps, seconds - F64(steps) * step_seconds)
 }
 
 fn Room.step(edit self) {
-  claim @steps_taken == old @steps_taken + 1
+  claim @steps_taken == old @steps_taken + 1 and identical(@spare_seconds, old @spare_seconds)
 
   // What the cat sees is the sun as it is now, through the blinds as they are now.
   claim if @steps_taken % 5 == 0 {

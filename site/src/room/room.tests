@@ -70,3 +70,10 @@ test "the button's peephole is still there after the rail is hauled past it" {
   room.advance(2.0)
   expect room.openings().any(band => band.low[12] > 257.0 and band.high[12] - band.low[12] > 40.0)
 }
+
+test "the room takes the same steps, however time is cut into frames" {
+  var room = Room()
+  frames = each(1, 10, 60, 144, 1000)
+  for _ in 0..frames { room.advance(1.002 / F64(frames)) }
+  expect room.steps_taken == 250 and room.seconds() == 1.0
+}
