@@ -63,8 +63,10 @@ pub fn openings(blinds: Blinds, twists: [F64]) -> List<Band> {
   found.filter(band => not band.is_closed())
 }
 
+// A slat can be pushed up behind the head rail, which then hides the top of the gap under it.
 fn gap(from: [F64], to: [F64]) -> Band {
-  Band { low: from, high: List.filled_by(station_count, at => max(from[at], to[at])) }
+  high = List.filled_by(station_count, at => max(from[at], min(to[at], head_rail_bottom)))
+  Band { low: from, high }
 }
 
 // The height of an edge at any share of the way along it, from 0 to 1.

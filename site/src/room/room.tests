@@ -77,3 +77,25 @@ test "the room takes the same steps, however time is cut into frames" {
   for _ in 0..frames { room.advance(1.002 / F64(frames)) }
   expect room.steps_taken == 250 and room.seconds() == 1.0
 }
+
+test "as a twist ripples down, light gets in at the top before the bottom" {
+  var room = Room()
+  room.pull_cord(:left, 0.0)
+  room.wand.twist_to(1.0)
+  room.advance(2.0)
+  room.wand.twist_to(0.0)
+  room.advance(0.2)
+  expect sunshine.is_clear(room.openings(), point(0.0, 408.5))
+  expect not sunshine.is_clear(room.openings(), point(0.0, 28.5))
+  room.advance(0.4)
+  expect sunshine.is_clear(room.openings(), point(0.0, 28.5))
+}
+
+test "a peephole at the very top lets no light through the head rail" {
+  var room = Room()
+  room.put_finger(1, point(0.0, 408.0))
+  room.advance(1.0)
+  expect room.slats.y(21, 12) == 434.0
+  expect sunshine.is_clear(room.openings(), point(0.0, 425.0))
+  expect not sunshine.is_clear(room.openings(), point(0.0, 427.0))
+}
