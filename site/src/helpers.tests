@@ -14,6 +14,21 @@ pub fn open_room(has_touch_screen: Bool = false) -> BrowserTab {
   tab
 }
 
+// Level blinds at one o'clock, when light from a height of y lands straight ahead, (y + 105) * 0.95
+// from the wall. They're set by moonlight, so the cat is still 66 to the right and 320 from the
+// wall. The canvas has twice the pixels, to show the far stripes.
+pub fn open_level_room(twist: Int) -> BrowserTab {
+  tab = open_room()
+  tab.resize(1500, 890, pixel_ratio: 2.0)
+  tab.type("Time", "0")
+  tab.type("Left cord", "0")
+  tab.type("Twist", "{twist}")
+  wait(2s)
+  tab.type("Time", "52")
+  wait(100ms)
+  tab
+}
+
 pub fn color(tab: BrowserTab, x: F64, y: F64) -> TestColor {
   tab.color_at(canvas, 750.0 + x, 520.0 - y)
 }
