@@ -1,0 +1,84 @@
+// These compare one part of the picture with another: the floor with the window, in the same frame.
+import test_tabs { BrowserTab, wait }
+import ../helpers { is_slat, is_sunlit, open_level_room, point_at, press_at }
+
+with test_tabs
+
+// The strip of the window that's looked at. Its light lands well clear of the cat.
+const strip_x = -146.0
+
+// A speck of dust can spoil one pixel, so this looks beside any that's not as expected.
+fn lands_as(tab: BrowserTab, y: Int, is_lit: Bool) -> Bool {
+  depth = (F64(y) + 105.0) * 0.95
+  [0.0, -4.0, 4.0].any(offset => is_sunlit(tab, strip_x + offset, depth) == is_lit)
+}
+
+// Expects a stripe for each gap in the strip and a shadow for each slat, to within two millimeters.
+// Returns whether each millimeter of the strip is covered.
+fn expect_floor_to_match_window(tab: BrowserTab) -> List<Bool> {
+  covered = List.filled_by(440, y => is_slat(tab, strip_x, F64(y)))
+  var mismatches = List<Int>()
+  for y in 2..438 {
+    is_near_an_edge = covered[y - 2..y + 3].has(not covered[y])
+    if is_near_an_edge or lands_as(tab, y, not covered[y]) { continue }
+
+    // The line along a slat's edge hides a gap of under a millimeter, whose light still shows.
+    is_hairline = covered[y] and lands_as(tab, y - 2, false) and lands_as(tab, y + 2, false)
+    if not is_hairline { mismatches.push(y) }
+  }
+
+  expect mismatches == []
+  covered
+}
+
+fn millimeters_changed(before: [Bool], after: [Bool]) -> Int {
+  var count = 0
+  for y, was_covered in before { count += Int(after[y] != was_covered) }
+  count
+}
+
+// Checks the next few frames, in each of which the slats have to be seen to move.
+fn expect_floor_to_follow_window(tab: BrowserTab, frames: Int) {
+  var before = expect_floor_to_match_window(tab)
+  for _ in 0..frames {
+    wait(100ms)
+    after = expect_floor_to_match_window(tab)
+    expect millimeters_changed(before, after) >= 15
+    before = after
+  }
+}
+
+test "the stripes on the floor shiver with the slats that are strummed" {
+  set_time_limit(120s)
+  tab = open_level_room(25)
+  press_at(tab, strip_x, 420.0)
+  point_at(tab, strip_x, 10.0)
+  tab.pointer_up()
+  expect_floor_to_follow_window(tab, 6)
+}
+
+test "a peephole throws its own patch of light, which goes when it springs shut" {
+  set_time_limit(120s)
+  tab = open_level_room(100)
+  press_at(tab, strip_x, each(237.0, 408.0))
+  wait(1s)
+  expect expect_floor_to_match_window(tab).count(covered => not covered) >= 30
+  tab.pointer_up()
+  expect_floor_to_follow_window(tab, 1)
+}
+
+test "the stripes keep pace with a twist as it ripples down" {
+  set_time_limit(120s)
+  (from, to) = each((100, 0), (0, 100))
+  tab = open_level_room(from)
+  tab.type("Twist", "{to}")
+  expect_floor_to_follow_window(tab, 4)
+}
+
+test "the light keeps pace with the rail as it's hauled up crooked" {
+  set_time_limit(120s)
+  tab = open_level_room(25)
+  tab.type("Left cord", "100")
+  tab.type("Right cord", "30")
+  expect_floor_to_follow_window(tab, 3)
+}
