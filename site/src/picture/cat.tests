@@ -1,0 +1,92 @@
+import test_tabs { BrowserTab, becomes_true, wait }
+import ../helpers { color, is_sunlit, open_level_room, point_at, press_at }
+
+with test_tabs
+
+// Upright strips of the picture, through the body and the head of the cat on its first patch.
+const body_x = 62.0
+const head_x = 138.0
+
+// The heights in a strip at which there's sunlit fur, which is far bluer than the sunlit floor.
+fn lit_fur(tab: BrowserTab, x: F64) -> List<Int> {
+  List.filled_by(100, step => step - 215).filter(y => {
+    found = color(tab, x, F64(y))
+    found.r > 175 and found.b * 100 > found.r * 70
+  })
+}
+
+test "a peephole lights the cat's body and head, once it's aimed at them" {
+  set_time_limit(120s)
+  tab = open_level_room(100)
+
+  // This is 200 to the left of the cat, so only the thin end of the peephole reaches it.
+  press_at(tab, -134.0, 237.0)
+  wait(1s)
+  expect lit_fur(tab, body_x).size < 10 and lit_fur(tab, head_x).size < 10
+  point_at(tab, 80.0, 237.0)
+  wait(1s)
+  expect lit_fur(tab, body_x).size > 25 and lit_fur(tab, head_x).size > 25
+  tab.pointer_up()
+  wait(2s)
+  expect lit_fur(tab, body_x).is_empty() and lit_fur(tab, head_x).is_empty()
+}
+
+// The slats are shut, so no light would reach the cat unless they shivered.
+test "a strum sends stripes shivering across the cat, until the slats settle" {
+  set_time_limit(120s)
+  tab = open_level_room(100)
+  tab.click("Strum")
+  var on_body = Set<List<Int>>(), on_head = Set<List<Int>>()
+  for _ in 0..8 {
+    wait(100ms)
+    on_body.add(lit_fur(tab, body_x))
+    on_head.add(lit_fur(tab, head_x))
+  }
+
+  expect on_body.size >= 4 and on_head.size >= 4
+  wait(2s)
+  expect lit_fur(tab, body_x).is_empty() and lit_fur(tab, head_x).is_empty()
+}
+
+// Expects the cat this far along the way from its first patch to one that's 146 to the left and 410
+// from the wall. It goes by the middle and the bottom of all the fur that's in front of the floor.
+fn expect_cat_along_the_way(tab: BrowserTab, share: F64) {
+  var xs = List<Int>(), ys = List<Int>()
+  for x in -340..220 by 20 {
+    for y in -290..-150 by 10 {
+      found = color(tab, F64(x), F64(y))
+      if found.b > 65 and found.b * 100 > found.r * 80 {
+        xs.push(x)
+        ys.push(y)
+      }
+    }
+  }
+
+  // The cat is at its narrowest as it turns round, when it covers about twenty of these points.
+  expect xs.size > 10
+  scale = 1400.0 / (1400.0 - 320.0 - 90.0 * share)
+  expect (F64(xs.sum()) / F64(xs.size)).is_near((66.0 - 212.0 * share) * scale, 35.0)
+  expect F64(ys.min() else 0).is_near(280.0 - 385.0 * scale, 15.0)
+}
+
+test "the cat is drawn getting up where it lay, and then at each stage of its walk" {
+  set_time_limit(120s)
+  tab = open_level_room(100)
+  press_at(tab, -146.0, 332.0)
+  expect becomes_true(4s, () => tab.is_visible("The cat is getting up."))
+  expect_cat_along_the_way(tab, 0.0)
+
+  // Its shadow hasn't gone on ahead.
+  expect is_sunlit(tab, -146.0, 425.0)
+
+  // It has 230 to go, at 135 a second.
+  expect becomes_true(1s, () => tab.is_visible("The cat is off to a better patch."))
+  for stage in 0..=4 {
+    expect_cat_along_the_way(tab, F64(stage) * 0.4 * 135.0 / 230.0)
+    wait(400ms)
+  }
+
+  wait(1s)
+  expect_cat_along_the_way(tab, 1.0)
+  expect not is_sunlit(tab, -146.0, 425.0)
+}
