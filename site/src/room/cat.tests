@@ -47,3 +47,26 @@ test "a cat that's being stroked still leaves for the sun" {
 
   expect cat.mood(true) == :stretching
 }
+
+fn distance(from: Spot, to: Spot) -> F64 { point(to.x - from.x, to.depth - from.depth).length() }
+
+// The sun goes back to the old patch as soon as the cat is up, which doesn't turn it round.
+test "from any patch to any other, the cat stretches and then walks straight there" (
+  from: Patch,
+  to: Patch,
+) {
+  var cat = Cat(from)
+  watch(edit cat, to, 100, 125)
+  (start, goal) = (spot_of(from), spot_of(to))
+  length = distance(start, goal)
+
+  // It stretches for 45 glances, and then goes 2.7 millimeters at each.
+  for glance in 0..=45 + (length / 2.7).ceil().to_int_clamped() {
+    walked = (F64(glance - 45) * 2.7).clamp(0.0, length)
+    expect distance(start, cat.spot()).is_near(walked, 0.001)
+    expect distance(cat.spot(), goal).is_near(length - walked, 0.001)
+    watch(edit cat, from, 100, 1)
+  }
+
+  expect cat.journey is none and cat.choice.patch == to
+}
