@@ -1,5 +1,7 @@
 // Where the slats are. Only this file can move them, so no spring or finger can break their rules.
-import ./column { Column, Lift, is_resting, slat_count }
+must not panic
+
+import ./column { Column, Lift, head_height, is_resting, slat_count }
 
 // A slat is a row of straight pieces that join at evenly spaced stations. The first and last
 // stations are its ends.
@@ -42,6 +44,8 @@ pub fn Blinds.right(self) -> read Column { @columns[last_station] }
 
 // The height at a station of the straight line that joins two ends.
 fn between(left: Int, right: Int, station: Int) -> Int {
+  require 0 <= left <= head_height and 0 <= right <= head_height and 0 <= station <= last_station
+
   (left * (last_station - station) + right * station) / last_station
 }
 

@@ -1,4 +1,6 @@
 // How the cat chooses its patch.
+must not panic
+
 import ./patches { Patch, Sunshine, patch_count, steps_between }
 
 // The cat glances at the floor 50 times a second, and waits for two and a half seconds.
@@ -72,6 +74,8 @@ pub fn Choice.glance(edit self, sunshine: Sunshine) {
 
 // The sunniest of the patches that have outlasted the cat's patience. A tie goes to the nearest.
 fn best_of(streaks: [Int], sunshine: Sunshine, here: Patch) -> Patch? {
+  require streaks.size == patch_count
+
   var best: Patch? = none
   for other in 0..patch_count {
     if streaks[other] < patience { continue }
