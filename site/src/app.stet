@@ -5,7 +5,7 @@ import ./stage
 import ./stage { Stage }
 import ./things_to_try { ThingsToTry }
 
-// No handler can hurry the room along, or swap it for a new one, so none can move the cat.
+// A handler could move the cat by hurrying the room along, or by swapping it for a new one.
 claim never uses Room.advance except [stage.animate]
 claim never uses Room.new except [stage.first_room]
 

@@ -21,7 +21,7 @@ pub var tries = Tries()
 var hands = Hands()
 var cursor: Literal = "default"
 
-// This has a name so that app.stet can rule out every other way to get a new room.
+// This has a name so that app.stet can rule out every other call of Room.new.
 fn first_room() -> Room { Room() }
 
 pub fn pull_cord(side: Side, pull: F64) { @room.pull_cord(side, pull) }
