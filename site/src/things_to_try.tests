@@ -57,3 +57,38 @@ test "doing what the list says ticks off each thing in turn" {
   wait(200ms)
   expect tab.is_visible("“Sorry, what was that last bit?”")
 }
+
+test "tapping or hauling isn't a strum, even while Peek is on" {
+  set_time_limit(120s)
+  tab = open_room()
+  tab.click("Peek")
+  for _ in 0..6 {
+    press_at(tab, 100.0, 380.0)
+    tab.pointer_up()
+    wait(200ms)
+  }
+
+  expect ticked(tab) == ["Press"]
+  for cord in ["Left cord", "Right cord"] { tab.type(cord, "80") }
+  wait(1s)
+  expect not ticked(tab).has("Run")
+}
+
+test "blinds that are right up have no room for a peephole" {
+  tab = open_room()
+  for cord in ["Left cord", "Right cord"] { tab.type(cord, "100") }
+  wait(1s)
+  tab.click("Peek")
+  wait(1s)
+  expect not ticked(tab).has("Press")
+}
+
+test "a cat that's off to the light under the rail hasn't been lured to a peephole" {
+  set_time_limit(120s)
+  tab = open_room()
+  tab.type("Twist", "100")
+  press_at(tab, 240.0, 400.0)
+  wait(4500ms)
+  expect tab.is_visible("The cat is off to a better patch.")
+  expect ticked(tab) == ["Press", "Tap"]
+}
