@@ -1,0 +1,114 @@
+import ../rules/blinds { station_count }
+import ../rules/column { slat_count }
+import ./cord { Side }
+import ./geometry { Point, point }
+import ./sunshine
+
+// Lets time pass a frame at a time, as the page does.
+fn play(edit room: Room, edit tries: Tries, frames: Int) {
+  for _ in 0..frames {
+    room.advance(0.1)
+    noises = room.take_noises()
+    tries.notice(room, noises)
+  }
+}
+
+// A place on the window, in steps of two centimeters.
+data Place { column: Int where -12 <= it <= 12, row: Int where 1 <= it <= 21 }
+
+fn Place.point(self) -> Point { point(F64(@column), F64(@row)) * 20.0 }
+
+type Quarters = Int where 0 <= it <= 4
+
+fn haul(edit room: Room, left: Quarters, right: Quarters) {
+  room.pull_cord(:left, F64(left) / 4.0)
+  room.pull_cord(:right, F64(right) / 4.0)
+}
+
+// All that can be done to the slats without moving a finger along them.
+type Fiddle = tap(Place) | hold(Place) | haul(left: Quarters, right: Quarters) | peek
+
+test "a strum is ticked off by running a finger down the slats, and by nothing else" (
+  fiddles: List<Fiddle>,
+) {
+  set_time_limit(120s)
+  var room = Room(), tries = Tries()
+  for what in fiddles {
+    match what {
+      :tap(place) => {
+        room.put_finger(1, place.point())
+        room.lift_finger(1)
+      }
+      :hold(place) => room.put_finger(2, place.point())
+      :haul(left, right) => haul(edit room, left, right)
+      :peek => room.toggle_peephole()
+    }
+
+    play(edit room, edit tries, 2)
+  }
+
+  expect not tries.is_done(:strum)
+
+  // This flick is over within a frame.
+  room.put_finger(1, point(0.0, 430.0))
+  room.move_finger(1, point(0.0, 200.0))
+  room.lift_finger(1)
+  play(edit room, edit tries, 1)
+  expect tries.is_done(:strum)
+}
+
+// The farthest that any part of any slat has gone.
+fn movement(before: Room, after: Room) -> F64 {
+  var most = 0.0
+  for slat in 0..slat_count {
+    for station in 0..station_count {
+      most = max(most, (after.slats.y(slat, station) - before.slats.y(slat, station)).abs())
+    }
+  }
+
+  most
+}
+
+test "a peephole is ticked off where holding still parts the slats, and nowhere else" (
+  left: Quarters,
+  right: Quarters,
+  place: Place,
+) {
+  set_time_limit(120s)
+  var room = Room(), tries = Tries()
+  haul(edit room, left, right)
+  play(edit room, edit tries, 20)
+  before = copy room
+  room.put_finger(1, place.point())
+  play(edit room, edit tries, 7)
+  if tries.is_done(:peek) {
+    expect movement(before, room) > 2.0
+  } else {
+    expect movement(before, room) < 10.0
+  }
+}
+
+type Chink = Int where 0 <= it <= 15
+type SunnyHour = Int where 9 <= it <= 17
+
+// The slats are shut, so the only other light is what gets in under the left end of the rail.
+test "a lure is ticked off when the cat sets off for the peephole's light, and not for any other" (
+  percent_up: Chink,
+  hour: SunnyHour,
+  place: Place,
+) {
+  set_time_limit(120s)
+  var room = Room(), tries = Tries()
+  room.hour = F64(hour)
+  room.pull_cord(:left, F64(percent_up) / 100.0)
+  room.wand.twist_to(1.0)
+  room.put_finger(1, place.point())
+  play(edit room, edit tries, 42)
+  if room.mood() != :walking { return }
+
+  // A patch reaches 45 each way, and the peephole's light as far again.
+  light = room.sun().landing(place.point())
+  goal = sunshine.spot_of(room.cat.choice.patch)
+  if (light.depth - goal.depth).abs() > 100.0 { expect not tries.is_done(:lure) }
+  if percent_up == 0 or goal.depth > 200.0 { expect tries.is_done(:lure) }
+}
