@@ -107,9 +107,8 @@ fn advance(seconds: F64) {
   claim before Room.advance(_, passed) { identical(passed, seconds) }
 
   @room.advance(seconds)
-  noises = @room.take_noises()
-  sound.play(noises, seconds)
-  @tries.notice(@room, noises)
+  sound.play(@room.take_noises(), seconds)
+  @tries.notice(@room)
 }
 
 fn paint(canvas: HTMLCanvasElement, pen: CanvasRenderingContext2D) {

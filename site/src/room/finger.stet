@@ -24,6 +24,9 @@ pub type Finger {
   // The finger is above this many slats.
   gap: Int,
 
+  // How many slats it has run past. Those that are hauled past it while it keeps still don't count.
+  pub readonly strummed: Int = 0,
+
   spread: F64 = 0.0,
   paused_at: Point,
   paused_seconds: F64 = 0.0,
@@ -63,11 +66,13 @@ fn straight_ys(slats: Slats, x: F64) -> List<F64> {
 }
 
 pub fn Finger.step(edit self, slats: Slats) -> Touch {
+  is_moving = @at != @target
   @at = @at.toward(@target, @speed * step_seconds)
   plucked = @slip_past(slats)
   if not plucked.is_empty() or not is_on_slats(@at, slats) { @close_peephole() }
   @count_pause()
   if @at.x.abs() > half_width { return Touch {} }
+  if is_moving { @strummed += plucked.size }
   Touch { held: @held(slats), plucked }
 }
 

@@ -31,6 +31,9 @@ pub type Room {
   // The fingers that are among the slats, by the number of the pointer that moves each.
   pub readonly fingers: Map<Int, Finger> = Map(),
 
+  // The most slats that one finger has run past.
+  pub readonly longest_strum: Int = 0,
+
   // How far the neighbor is peeking back, from 0 to 1.
   pub readonly suspicion: F64 = 0.0,
 
@@ -163,10 +166,11 @@ fn Room.step_tackle(edit self) {
 fn Room.step_fingers(edit self) -> List<Press> {
   @move_finger(peeking_finger, @halfway_down())
   var held = List<Press>(), plucked = replace(edit @taps, [])
-  for _, edit finger in @fingers {
+  for id, edit finger in @fingers {
     touch = finger.step(@slats)
     held.extend(touch.held)
     plucked.extend(touch.plucked)
+    if id != peeking_finger { @longest_strum = max(@longest_strum, finger.strummed) }
   }
 
   @fingers.retain((_, finger) => not finger.is_gone())

@@ -46,6 +46,13 @@ pub fn Slats.bend(self, slat: Int, station: Int) -> F64 {
   @y(slat, station) - @straight_y(slat, station_x(station))
 }
 
+// Whether any slat is bent by more than its own thickness.
+pub fn Slats.are_bent(self) -> Bool {
+  any slat in 0..slat_count {
+    any station in 0..station_count { @bend(slat, station).abs() > millimeters(thickness) }
+  }
+}
+
 // Moves on by one step, with the rail's ends at these heights.
 pub fn Slats.step(edit self, left: Lift, right: Lift, presses: [Press]) {
   var speeds = List.filled_by(station_count, station => {

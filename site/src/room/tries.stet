@@ -1,7 +1,8 @@
 // The things to try, which teach the page. Each is ticked off once it has been seen to happen.
-import ./bands { openness }
-import ./noise { Noise }
+import ../rules/blinds { Blinds }
+import ./bands { openings, openness }
 import ./room { Room }
+import ./sunshine
 
 pub table Try | words: Str {
   strum       | "Run a finger down the slats"
@@ -16,31 +17,36 @@ pub table Try | words: Str {
 // A stroke has to pluck this many slats to count as a strum.
 const least_strum = 5
 
-pub type Tries { done: Set<Try> = Set(), plucks: Int = 0 }
+pub type Tries { done: Set<Try> = Set() }
 
 pub fn Tries.new() -> Tries { Tries {} }
 
 pub fn Tries.is_done(self, thing: Try) -> Bool { @done.has(thing) }
 pub fn Tries.next(self) -> Try? { Try.all.first_where(thing => not @is_done(thing)) }
 
-// Call this once a frame, with that frame's noises.
-pub fn Tries.notice(edit self, room: Room, noises: [Noise]) {
-  @plucks += noises.count(noise => noise is :pluck(_))
+// Call this once a frame.
+pub fn Tries.notice(edit self, room: Room) {
   for thing in Try.all {
-    if not @is_done(thing) and @is_happening(thing, room) { @done.add(thing) }
+    if not @is_done(thing) and is_happening(thing, room) { @done.add(thing) }
   }
-
-  if room.fingers.is_empty() and @plucks > 0 { @plucks = 0 }
 }
 
-fn Tries.is_happening(self, thing: Try, room: Room) -> Bool {
+fn is_happening(thing: Try, room: Room) -> Bool {
   match thing {
-    :strum => @plucks >= least_strum
-    :peek => room.is_peeking()
+    :strum => room.longest_strum >= least_strum
+    :peek => room.is_peeking() and room.slats.are_bent()
     :haul => (room.cord(:left).pull - room.cord(:right).pull).abs() >= 0.3
     :twist => room.wand.twist >= 0.9
     :melt => room.mood() == :basking
-    :lure => room.is_peeking() and room.mood() == :walking and openness(room.openings()) < 0.1
+    :lure => is_lured(room)
     :stroke => room.mood() == :purring
   }
+}
+
+// The cat is crossing a dark room, to a patch that owes most of its sun to the bend in the slats.
+fn is_lured(room: Room) -> Bool {
+  if not room.is_peeking() or room.mood() != :walking { return false }
+  straight = Blinds.straight(room.cord(:left).rail(), room.cord(:right).rail())
+  unbent = sunshine.measure(room.sun(), openings(straight, room.wand.twists))
+  openness(room.openings()) < 0.1 and room.cat.sunshine > 2 * unbent[room.cat.choice.patch]
 }

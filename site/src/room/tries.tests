@@ -1,15 +1,12 @@
 import ../rules/blinds { station_count }
 import ../rules/column { slat_count }
-import ./cord { Side }
 import ./geometry { Point, point }
-import ./sunshine
 
 // Lets time pass a frame at a time, as the page does.
 fn play(edit room: Room, edit tries: Tries, frames: Int) {
   for _ in 0..frames {
     room.advance(0.1)
-    noises = room.take_noises()
-    tries.notice(room, noises)
+    tries.notice(room)
   }
 }
 
