@@ -1,5 +1,7 @@
 import test_tabs { BrowserTab, css, wait }
-import ./helpers { is_cat, is_shivering, is_slat, is_sunlit, open_room, point_at, press_at }
+import ./helpers {
+  is_cat, is_shivering, is_slat, is_sunlit, open_level_room, open_room, point_at, press_at,
+}
 
 with test_tabs
 
@@ -99,4 +101,25 @@ test "the sound can be turned off, and stays off after a reload" {
   expect tab.attribute("Sound", "aria-checked") == "false"
   tab.click("Sound")
   expect tab.attribute("Sound", "aria-checked") == "true"
+}
+
+test "the cat can be stroked from the keyboard" {
+  tab = open_room()
+  tab.press_in("Stroke", "enter")
+  expect tab.is_visible("The cat is purring.")
+}
+
+test "the arrow keys move Peek's peephole, which starts in the middle each time" {
+  set_time_limit(120s)
+  tab = open_level_room(100)
+  hint = "The arrow keys move the peephole."
+  expect not tab.is_visible(hint)
+  tab.press_in("Peek", "enter")
+  expect tab.is_visible(hint)
+  for key in ["left", "left", "left", "left", "right", "up", "up", "up", "down"] { tab.press(key) }
+  wait(2s)
+  expect not is_slat(tab, -135.0, 312.0) and is_slat(tab, 135.0, 323.0) and is_slat(tab, 0.0, 228.0)
+  for _ in 0..2 { tab.press("enter") }
+  wait(2s)
+  expect is_slat(tab, -135.0, 312.0) and not is_slat(tab, 0.0, 228.0)
 }
