@@ -1,4 +1,4 @@
-import test_tabs { BrowserTab, css, wait }
+import test_tabs { BrowserTab, becomes_true, css, wait }
 import ./helpers { open_room, point_at, press_at }
 
 with test_tabs
@@ -91,4 +91,21 @@ test "a cat that's off to the light under the rail hasn't been lured to a peepho
   wait(4500ms)
   expect tab.is_visible("The cat is off to a better patch.")
   expect ticked(tab) == ["Press", "Tap"]
+}
+
+// This ends by asking for the whole list, so a thing that's added to it needs its keys too.
+test "everything on the list can be done with the keyboard alone" {
+  set_time_limit(120s)
+  tab = open_room()
+  for button in ["Strum", "Peek"] { tab.press_in(button, "enter") }
+  for slider in ["Left cord", "Right cord", "Twist"] {
+    tab.press_in(slider, "end")
+    wait(800ms)
+  }
+
+  expect becomes_true(8s, () => tab.is_visible("The cat has melted."))
+  tab.press_in("Stroke", "enter")
+  tab.press_in("Let down", "enter")
+  for _ in 0..3 { tab.press_in("Peek", "left") }
+  expect becomes_true(8s, () => tab.is_visible("“Sorry, what was that last bit?”"))
 }
