@@ -45,7 +45,7 @@ small { color: var(--dim-cream); font-size: 0.8rem; font-variant-numeric: tabula
 .tries li.done svg { color: var(--sun) }
 .tries svg { flex: none }
 
-.controls { grid-area: controls; display: grid; gap: 0.6rem; padding: 0.7rem 1rem }
+.controls { grid-area: controls; position: relative; display: grid; gap: 0.6rem; padding: 0.7rem 1rem }
 
 .news { display: grid; grid-template-columns: 1fr 8.4rem; gap: 0.1rem 0.6rem; align-items: center }
 .news p { grid-column: 1 / -1; margin: 0; font: italic 1.05rem/1.3 var(--font-heading) }
@@ -60,7 +60,7 @@ small { color: var(--dim-cream); font-size: 0.8rem; font-variant-numeric: tabula
 .slider small { grid-column: 2; text-align: end }
 .slider input { grid-column: 1 / -1; width: 100%; min-width: 0; margin: 0; accent-color: var(--sun) }
 
-.buttons { display: flex; gap: 0.4rem }
+.buttons { display: flex; flex-wrap: wrap; gap: 0.4rem }
 .buttons button {
   flex: auto;
   padding-inline: 0.5rem;
@@ -72,11 +72,17 @@ small { color: var(--dim-cream); font-size: 0.8rem; font-variant-numeric: tabula
 .buttons button:hover { background: #ffffff28 }
 .buttons button[aria-pressed="true"] { background: var(--sun); color: var(--night) }
 
+/* This lies over the room, so that the buttons don't move as it comes and goes. */
+#peek-hint { display: none; position: absolute; bottom: 100%; padding: 0.2rem 1rem; background: var(--night) }
+.buttons:has([aria-pressed="true"]:focus-visible) + #peek-hint { display: block }
+
 /* On a small screen that's on its side, both go beside the room. */
 @media (orientation: landscape) {
   main { grid-template: "stage header" auto "stage controls" minmax(0, 1fr) / minmax(0, 1fr) 19rem }
   header { padding-top: 1rem }
   .controls { align-content: start; overflow-y: auto }
+  .buttons button { flex-basis: 30% }
+  #peek-hint { position: static; padding: 0; background: none }
 }
 
 @media (orientation: landscape) and (min-height: 560px) {

@@ -1,8 +1,9 @@
-// News of the cat, and controls that do all that a pointer can do to the blinds.
+// News of the cat, and controls that play with the room from a keyboard.
 import icons { Icon }
 import ./room/cat { Mood }
 import ./room/cord { Side }
 import ./room/day { clock_text }
+import ./room/geometry { point }
 import ./sound
 import ./stage
 
@@ -29,15 +30,40 @@ pub view Controls() {
     </div>
     <div class="buttons">
       <button on.click={stage.strum()}>"Strum"</button>
-      <button aria-pressed={stage.room.is_propped_open()} on.click={stage.toggle_peephole()}>
-        "Peek"
-      </button>
+      <PeekButton/>
       <button on.click={stage.let_down()}>"Let down"</button>
+      <button on.click={stage.stroke_cat()}>"Stroke"</button>
       <button role="switch" aria-label="Sound" aria-checked={sound.is_on} on.click={sound.toggle()}>
         <Icon name={if sound.is_on { icons.volume_2 } else { icons.volume_x }}/>
       </button>
     </div>
+    <small id="peek-hint">"The arrow keys move the peephole."</small>
   </section>
+}
+
+view PeekButton() {
+  <button
+    aria-pressed={stage.room.is_propped_open()}
+    aria-describedby="peek-hint"
+    on.click={stage.toggle_peephole()}
+    on.keydown={steer_peephole(event)}
+  >
+    "Peek"
+  </button>
+}
+
+fn steer_peephole(event: KeyEvent) {
+  if not stage.room.is_propped_open() or event.alt or event.ctrl or event.meta { return }
+  direction = match event.key {
+    "ArrowLeft" => point(-1.0, 0.0)
+    "ArrowRight" => point(1.0, 0.0)
+    "ArrowUp" => point(0.0, 1.0)
+    "ArrowDown" => point(0.0, -1.0)
+    else => return
+  }
+
+  event.prevent_default()
+  stage.nudge_peephole(direction)
 }
 
 view CatNews() {

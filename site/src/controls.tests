@@ -88,7 +88,7 @@ test "on a phone, the room and all of its controls fit without scrolling" {
   tab.resize(width, height)
   wait(200ms)
   expect not tab.overflows_horizontally(css("html"))
-  (stage, button) = (tab.bounding_box(css("canvas")), tab.bounding_box("Let down"))
+  (stage, button) = (tab.bounding_box(css("canvas")), tab.bounding_box("Sound"))
   expect stage.height >= 340.0 and not stage.overlaps(tab.bounding_box(css(".controls")))
   expect button.y + button.height <= F64(height)
 }

@@ -29,6 +29,8 @@ pub fn twist_to(twist: F64) { @room.wand.twist_to(twist) }
 pub fn set_hour(hour: F64) { @room.hour = hour }
 pub fn strum() { @room.strum() }
 pub fn toggle_peephole() { @room.toggle_peephole() }
+pub fn nudge_peephole(direction: Point) { @room.nudge_peephole(direction) }
+pub fn stroke_cat() { @room.stroke_cat() }
 
 pub fn let_down() {
   for side in Side.all { pull_cord(side, 0.0) }

@@ -87,6 +87,8 @@ fn fiddle(tab: BrowserTab) {
   }
 
   expect tab.is_visible("The cat is purring.") and tab.value("Twist") == "0"
+  tab.click("Stroke")
+  tab.press_in("Peek", "left")
 
   // The right cord is held out to the side, and swings back during a strum.
   press_at(tab, 285.0, 300.0)

@@ -37,6 +37,9 @@ pub type Room {
   // How far the neighbor is peeking back, from 0 to 1.
   pub readonly suspicion: F64 = 0.0,
 
+  // How many nudges the button's peephole is from the middle of the slats, to the right and up.
+  nudges: Point = Point {},
+
   taps: List<Press> = [],  // These are waiting for the next step.
   noises: List<Noise> = [],
   steps_taken: Int = 0,
@@ -97,11 +100,20 @@ pub fn Room.strum(edit self) {
 pub fn Room.is_propped_open(self) -> Bool { @fingers.has(peeking_finger) }
 
 pub fn Room.toggle_peephole(edit self) {
-  if @fingers.swap_remove(peeking_finger) is none { @put_finger(peeking_finger, @halfway_down()) }
+  @nudges = Point {}
+  if @fingers.swap_remove(peeking_finger) is none { @put_finger(peeking_finger, @peephole()) }
 }
 
-// The button's peephole keeps to the middle of the slats, wherever they're hauled to.
-fn Room.halfway_down(self) -> Point { point(0.0, mix(@slats.straight_y(0, 0.0), head_y, 0.5)) }
+pub fn Room.nudge_peephole(edit self, direction: Point) {
+  moved = @nudges + direction
+  @nudges = point(moved.x.clamp(-5.0, 5.0), moved.y.clamp(-4.0, 4.0))
+}
+
+// The button's peephole keeps its place among the slats, wherever they're hauled to.
+fn Room.peephole(self) -> Point {
+  x = 45.0 * @nudges.x
+  point(x, mix(@slats.straight_y(0, x), head_y, 0.5 + 0.1 * @nudges.y))
+}
 
 // The noises since this was last called.
 pub fn Room.take_noises(edit self) -> List<Noise> { replace(edit @noises, []) }
@@ -164,7 +176,7 @@ fn Room.step_tackle(edit self) {
 }
 
 fn Room.step_fingers(edit self) -> List<Press> {
-  @move_finger(peeking_finger, @halfway_down())
+  @move_finger(peeking_finger, @peephole())
   var held = List<Press>(), plucked = replace(edit @taps, [])
   for id, edit finger in @fingers {
     touch = finger.step(@slats)
