@@ -93,6 +93,13 @@ test "on a phone, the room and all of its controls fit without scrolling" {
   expect button.y + button.height <= F64(height)
 }
 
+test "on half of a phone's screen, the room keeps the whole width" {
+  tab = open_room()
+  tab.resize(360, 350)
+  wait(200ms)
+  expect tab.bounding_box(css("canvas")).width >= 340.0
+}
+
 test "the sound can be turned off, and stays off after a reload" {
   tab = open_room()
   expect tab.attribute("Sound", "aria-checked") == "true"
