@@ -1,4 +1,5 @@
-import test_tabs { BrowserTab, css, wait }
+import test_tabs { BoundingBox, BrowserTab, css, wait }
+import ./picture/camera { Camera }
 import ./helpers {
   is_cat, is_shivering, is_slat, is_sunlit, open_level_room, open_room, point_at, press_at,
 }
@@ -98,6 +99,28 @@ test "on half of a phone's screen, the room keeps the whole width" {
   tab.resize(360, 350)
   wait(200ms)
   expect tab.bounding_box(css("canvas")).width >= 340.0
+}
+
+test "in a window of any shape, the blinds are big enough to play with, and no control covers them" {
+  set_time_limit(120s)
+  tab = open_room()
+  height = each(280, 350, 480, 600, 758)
+  for width in [300, 320, 400, 480, 540, 560, 700, 900, 1099, 1100, 1600] {
+    tab.resize(width, height)
+    stage = tab.bounding_box(css("canvas"))
+    camera = Camera { width: stage.width, height: stage.height }
+    expect 540.0 * camera.zoom() >= 160.0 and not tab.overflows_horizontally(css("html"))
+
+    // This takes in the window and both tassels.
+    blinds = BoundingBox {
+      x: stage.x + camera.origin().x - 300.0 * camera.zoom(),
+      y: stage.y + camera.origin().y - 450.0 * camera.zoom(),
+      width: 600.0 * camera.zoom(),
+      height: 480.0 * camera.zoom(),
+    }
+
+    expect not blinds.overlaps(tab.bounding_box(css(".controls")))
+  }
 }
 
 test "the sound can be turned off, and stays off after a reload" {
