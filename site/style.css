@@ -10,9 +10,9 @@
   --night: #17262a;
 }
 
-body { margin: 0 }
+body { margin: 0; background: var(--night) }
 
-/* On an upright screen, the room is between the title and the controls. */
+/* On an upright or a narrow screen, the room is between the title and the controls. */
 main {
   display: grid;
   grid-template: "header" auto "stage" minmax(18rem, 1fr) "controls" auto / minmax(0, 1fr);
@@ -76,8 +76,9 @@ small { color: var(--dim-cream); font-size: 0.8rem; font-variant-numeric: tabula
 #peek-hint { display: none; position: absolute; bottom: 100%; padding: 0.2rem 1rem; background: var(--night) }
 .buttons:has([aria-pressed="true"]:focus-visible) + #peek-hint { display: block }
 
-/* On a small screen that's on its side, both go beside the room. */
-@media (orientation: landscape) {
+/* On a small screen that's on its side, both go beside the room, if that leaves it wide enough.
+   These limits are in rem, since the controls grow with the reader's font. */
+@media (orientation: landscape) and (min-width: 34rem) {
   main { grid-template: "stage header" auto "stage controls" minmax(0, 1fr) / minmax(0, 1fr) 19rem }
   header { padding-top: 1rem }
   .controls { align-content: start; overflow-y: auto }
@@ -85,13 +86,13 @@ small { color: var(--dim-cream); font-size: 0.8rem; font-variant-numeric: tabula
   #peek-hint { position: static; padding: 0; background: none }
 }
 
-@media (orientation: landscape) and (min-height: 560px) {
+@media (orientation: landscape) and (min-height: 35rem) {
   .tries { margin-top: 1rem }
   .tries li { display: flex }
 }
 
 /* With enough width, the room fills the window and they hang on its wall. */
-@media (min-width: 1100px) and (min-aspect-ratio: 29 / 20) {
+@media (min-width: 68.75rem) and (min-aspect-ratio: 29 / 20) {
   main { grid-template: "stage" minmax(0, 1fr) / minmax(0, 1fr) }
 
   header, .controls { grid-area: stage; align-self: start; z-index: 1; width: 16.5rem; margin: 4vh 1.4vw }
