@@ -123,3 +123,12 @@ test "the cat waits two and a half seconds, at any frame rate and whatever the p
   wait(100ms)
   expect tab.is_visible("The cat is getting up.")
 }
+
+test "on a phone, a tap on the wand counts though the finger slips a little" {
+  tab = open_room(has_touch_screen: true)
+  tab.resize(375, 667)
+  tab.finger_down(canvas, 93.0, 120.0)
+  tab.finger_move(canvas, 93.0, 124.0)
+  tab.finger_up()
+  expect tab.value("Twist") == "100"
+}
