@@ -1,6 +1,7 @@
 // These read back what no control reports: parts of the picture, and the pace of the frame loop.
 import test_tabs { BrowserTab, wait }
 import ./helpers { canvas, color, is_sunlit, open_room, point_at, press_at }
+import ./room/geometry { point }
 
 with test_tabs
 
@@ -131,4 +132,46 @@ test "on a phone, a tap on the wand counts though the finger slips a little" {
   tab.finger_move(canvas, 93.0, 124.0)
   tab.finger_up()
   expect tab.value("Twist") == "100"
+}
+
+// The pixel of the canvas that shows a place on the wall.
+fn pixel_of(tab: BrowserTab, at: Point) -> Point {
+  stage = tab.bounding_box(canvas)
+  camera = Camera { width: stage.width, height: stage.height }
+  camera.origin() + point(at.x, -at.y) * camera.zoom()
+}
+
+// Whether the slats part for a finger that goes to and fro by this many pixels.
+fn opens_peephole(tab: BrowserTab, pixels: F64) -> Bool {
+  (start, above) = (pixel_of(tab, point(60.0, 294.0)), pixel_of(tab, point(60.0, 308.0)))
+  tab.finger_down(canvas, start.x, start.y)
+  for turn in 1..=10 {
+    tab.finger_move(canvas, start.x + F64(turn % 2) * pixels, start.y)
+    wait(100ms)
+  }
+
+  // Unless they've parted, the shut slats hide the sky.
+  found = tab.color_at(canvas, above.x, above.y)
+  tab.finger_up()
+  found.b > found.r
+}
+
+fn tap_wand(tab: BrowserTab, slip: F64) {
+  start = pixel_of(tab, point(-214.0, 245.0))
+  tab.finger_down(canvas, start.x, start.y)
+  tab.finger_move(canvas, start.x, start.y - slip)
+  tab.finger_up()
+}
+
+test "on any screen, a finger that strays by 5 pixels has kept still, and by 10 has moved" {
+  set_time_limit(120s)
+  (width, height) = each((320, 568), (844, 390), (1500, 890), (2000, 1400))
+  tab = open_room(has_touch_screen: true)
+  tab.resize(width, height)
+  tap_wand(tab, 5.0)
+  expect tab.value("Twist") == "100"
+  tap_wand(tab, 10.0)
+  expect not ["0", "100"].has(tab.value("Twist"))
+
+  expect not opens_peephole(tab, 10.0) and opens_peephole(tab, 5.0)
 }
