@@ -67,7 +67,8 @@ fn place_of(event: PointerEvent) -> Point {
 
 fn press_pointer(event: PointerEvent) {
   if event.button != 0 { return }
-  @hands.press(edit @room, event.id, place_of(event))
+  zoom = camera_for(event.width, event.height).zoom()
+  @hands.press(edit @room, event.id, place_of(event), zoom: zoom)
   if is_over_cat(event) { @room.stroke_cat() }
 }
 

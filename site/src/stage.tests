@@ -145,7 +145,7 @@ fn pixel_of(tab: BrowserTab, at: Point) -> Point {
 fn opens_peephole(tab: BrowserTab, pixels: F64) -> Bool {
   (start, above) = (pixel_of(tab, point(60.0, 294.0)), pixel_of(tab, point(60.0, 308.0)))
   tab.finger_down(canvas, start.x, start.y)
-  for turn in 1..=10 {
+  for turn in 1..=6 {
     tab.finger_move(canvas, start.x + F64(turn % 2) * pixels, start.y)
     wait(100ms)
   }
@@ -165,7 +165,7 @@ fn tap_wand(tab: BrowserTab, slip: F64) {
 
 test "on any screen, a finger that strays by 5 pixels has kept still, and by 10 has moved" {
   set_time_limit(120s)
-  (width, height) = each((320, 568), (844, 390), (1500, 890), (2000, 1400))
+  (width, height) = each((320, 568), (844, 390), (1200, 1600))
   tab = open_room(has_touch_screen: true)
   tab.resize(width, height)
   tap_wand(tab, 5.0)

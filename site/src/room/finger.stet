@@ -6,9 +6,9 @@ import ./slats { Direction, Press, Slats, step_seconds }
 // A slat slips off a moving finger once it has bent this far.
 const slip_depth = 14.0
 
-// A finger that stays within `tremor` for this long starts a peephole.
+// A finger that stays within this many pixels for this long starts a peephole.
 const pause_seconds = 0.3
-const tremor = 6.0
+const tremor_pixels = 6.0
 
 // A peephole pushes the slats this far from the finger, up and down.
 const full_spread = 34.0
@@ -20,6 +20,7 @@ pub type Finger {
   pub readonly at: Point,
   target: Point,
   speed: F64,
+  tremor: F64,
 
   // The finger is above this many slats.
   gap: Int,
@@ -37,9 +38,10 @@ pub type Finger {
 pub data Touch { held: List<Press> = [], plucked: List<Press> = [] }
 
 // The finger follows its target at up to `speed`, so even a flick reaches the slats one by one.
-pub fn Finger.new(at: Point, slats: Slats, speed: F64 = 4000.0) -> Finger {
+// `zoom` is how many pixels a millimeter takes up.
+pub fn Finger.new(at: Point, slats: Slats, speed: F64 = 4000.0, zoom: F64 = 1.0) -> Finger {
   gap = straight_ys(slats, at.x).count(y => y < at.y)
-  Finger { at, target: at, speed, gap, paused_at: at }
+  Finger { at, target: at, speed, tremor: tremor_pixels / zoom, gap, paused_at: at }
 }
 
 pub fn Finger.aim(edit self, target: Point) { @target = target }
@@ -102,7 +104,7 @@ fn Finger.close_peephole(edit self) {
 fn Finger.count_pause(edit self) {
   if @paused_seconds >= pause_seconds {
     @spread += (full_spread - @spread) * 14.0 * step_seconds
-  } else if (@at - @paused_at).length() > tremor {
+  } else if (@at - @paused_at).length() > @tremor {
     @paused_at = @at
     @paused_seconds = 0.0
   } else {

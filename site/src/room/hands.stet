@@ -5,8 +5,8 @@ import ./geometry { Point }
 import ./room { Room }
 import ./wand { is_on_wand }
 
-// A pointer that has gone less far than this has only tapped.
-const tap_distance = 8.0
+// A pointer that has gone fewer pixels than this has only tapped.
+const tap_pixels = 8.0
 
 // A press on nothing in particular is still a finger, since it may be dragged onto the slats.
 pub type Target = cord(Side) | wand | slats | nothing
@@ -20,22 +20,23 @@ pub fn target_at(room: Room, at: Point) -> Target {
 type Grip =
   | finger
   | cord(side: Side, offset: Point)  // The tassel stays `offset` from the pointer.
-  | wand(last: Point, traveled: F64)
+  | wand(last: Point, slack: F64)    // It's still a tap until the pointer has gone `slack` further.
 
 pub type Hands { grips: Map<Int, Grip> = Map() }
 
 pub fn Hands.new() -> Hands { Hands {} }
 
-pub fn Hands.press(edit self, edit room: Room, id: Int, at: Point) {
+// `zoom` is how many pixels a millimeter takes up, since a finger is no steadier on a small screen.
+pub fn Hands.press(edit self, edit room: Room, id: Int, at: Point, zoom: F64 = 1.0) {
   @release(edit room, id)
   match target_at(room, at) {
     :cord(side) => {
       if @grips.any((_, grip) => grip is :cord(held, _) and held == side) { return }
       @grips[id] = :cord(side, room.cord(side).tassel() - at)
     }
-    :wand => @grips[id] = :wand(at, 0.0)
+    :wand => @grips[id] = :wand(at, tap_pixels / zoom)
     :slats | :nothing => {
-      room.put_finger(id, at)
+      room.put_finger(id, at, zoom: zoom)
       @grips[id] = :finger
     }
   }
@@ -46,16 +47,16 @@ pub fn Hands.drag(edit self, edit room: Room, id: Int, to: Point) {
   match grip {
     :finger => room.move_finger(id, to)
     :cord(side, offset) => room.hold_cord(side, to + offset)
-    :wand(last, traveled) => {
+    :wand(last, slack) => {
       room.wand.roll(to - last)
-      @grips[id] = :wand(to, traveled + (to - last).length())
+      @grips[id] = :wand(to, slack - (to - last).length())
     }
   }
 }
 
 // The pointer was lifted on purpose, which may complete a tap.
 pub fn Hands.lift(edit self, edit room: Room, id: Int) {
-  if @grips.get(id) is some(:wand(_, traveled)) and traveled < tap_distance { room.wand.flip() }
+  if @grips.get(id) is some(:wand(_, slack)) and slack > 0.0 { room.wand.flip() }
   @release(edit room, id)
 }
 

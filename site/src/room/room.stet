@@ -73,8 +73,8 @@ pub fn Room.openings(self) -> List<Band> { bands.openings(@slats.blinds, @wand.t
 
 pub fn Room.is_peeking(self) -> Bool { @fingers.any((_, finger) => finger.is_peeking()) }
 
-pub fn Room.put_finger(edit self, id: Int, at: Point) {
-  @fingers[id] = Finger(at, @slats)
+pub fn Room.put_finger(edit self, id: Int, at: Point, zoom: F64 = 1.0) {
+  @fingers[id] = Finger(at, @slats, zoom: zoom)
   if tap(at, @slats) is some(press) { @taps.push(press) }
 }
 
