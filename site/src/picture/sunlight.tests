@@ -1,6 +1,6 @@
 // These compare one part of the picture with another: the floor with the window, in the same frame.
 import test_tabs { BrowserTab, wait }
-import ../helpers { is_slat, is_sunlit, open_level_room, point_at, press_at }
+import ../helpers { color, is_slat, is_sunlit, open_level_room, point_at, press_at }
 
 with test_tabs
 
@@ -81,4 +81,13 @@ test "the light keeps pace with the rail as it's hauled up crooked" {
   tab.type("Left cord", "100")
   tab.type("Right cord", "30")
   expect_floor_to_follow_window(tab, 3)
+}
+
+// Nothing indoors is this blue.
+fn is_sky(tab: BrowserTab, x: F64, y: F64) -> Bool { color(tab, x, y).b > 225 }
+
+test "the glass is as wide as the light that comes through it" {
+  tab = open_level_room(0)
+  x = each(-268.0, 268.0)
+  expect is_sunlit(tab, x, (294.5 + 105.0) * 0.95) and is_sky(tab, x, 294.5)
 }
