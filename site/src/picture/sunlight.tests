@@ -91,3 +91,39 @@ test "the glass is as wide as the light that comes through it" {
   x = each(-268.0, 268.0)
   expect is_sunlit(tab, x, (294.5 + 105.0) * 0.95) and is_sky(tab, x, 294.5)
 }
+
+// The wand and the ladders are in front of the glass, but are too thin to be given shadows.
+fn is_behind_tackle(x: F64) -> Bool { (x + 214.0).abs() < 12.0 or (x.abs() - 254.0).abs() < 8.0 }
+
+// The cracks between the floorboards are dark even in the sun.
+fn is_on_a_crack(x: F64) -> Bool { (x + 1.0).floor_mod(78.0) < 2.0 }
+
+fn is_beside_an_edge(tab: BrowserTab, x: F64, y: F64) -> Bool {
+  offsets = [(-1.5, 0.0), (1.5, 0.0), (0.0, -2.0), (0.0, 2.0)]
+  offsets.any(((right, up)) => is_slat(tab, x + right, y + up) != is_slat(tab, x, y))
+}
+
+test "from one side of the frame to the other, only uncovered glass lights the floor, all day" {
+  set_time_limit(120s)
+  tab = open_level_room(100)
+  tab.type("Left cord", "100")
+  tab.type("Right cord", each("60", "100"))
+  wait(1500ms)
+
+  // A ray goes `reach` into the room as it drops a millimeter, and `slant` times that to the right.
+  for (quarter, reach, slant) in [(40, 1.0625, 0.31), (52, 0.95, 0.0), (64, 1.0625, -0.31)] {
+    tab.type("Time", "{quarter}")
+    wait(100ms)
+    var mismatches = List<Int>()
+    for millimeter in -290..=290 by 2 {
+      (x, y) = (F64(millimeter), 300.0)
+      depth = (y + 105.0) * reach
+      floor_x = x + slant * depth
+      if is_behind_tackle(x) or is_on_a_crack(floor_x) { continue }
+      is_match = is_sunlit(tab, floor_x, depth) != is_slat(tab, x, y)
+      if not is_match and not is_beside_an_edge(tab, x, y) { mismatches.push(millimeter) }
+    }
+
+    expect mismatches == []
+  }
+}
