@@ -13,9 +13,7 @@ const black = hex(0x000000)
 const board_width = 78.0
 const room_depth = 1000.0
 
-pub fn glass() -> Path2D {
-  box(4.0 - half_width, glass_bottom, half_width - 4.0, head_y)
-}
+pub fn glass() -> Path2D { box(-half_width, glass_bottom, half_width, head_y) }
 
 pub fn paint_wall(painter: Painter) {
   corner = painter.camera.point_under(painter.camera.width, 0.0)

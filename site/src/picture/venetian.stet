@@ -15,6 +15,9 @@ pub const string = hex(0xfff6e2)
 // The ladders are just inside the slats' ends.
 const ladder_x = half_width - 16.0
 
+// The tips lap over the frame, or a line of sky would show where they meet it.
+const tip_x = half_width + 3.0
+
 pub fn paint_blinds(painter: Painter, room: Room) {
   rail = rail_band(room.slats.blinds, room.wand.twists[0])
   paint_band(painter, rail, enamel * 0.84)
@@ -58,5 +61,6 @@ fn outline(band: Band) -> Path2D {
 }
 
 fn edge_points(edge: [F64]) -> List<Point> {
-  List.filled_by(edge.size, station => point(station_x(station), edge[station]))
+  stations = List.filled_by(edge.size, station => point(station_x(station), edge[station]))
+  [point(-tip_x, edge[0])] + stations + [point(tip_x, edge[last_station])]
 }
