@@ -133,6 +133,17 @@ test "the sound can be turned off, and stays off after a reload" {
   expect tab.attribute("Sound", "aria-checked") == "true"
 }
 
+// No test can hear the speakers, so it's the tested claim in sound.stet that judges this.
+test "turning the sound off cuts a purr short, in this tab or from another" {
+  tab = open_room()
+  switching = if each(true, false) { tab } else { open_room() }
+  tab.click("Stroke")
+  wait(200ms)
+  switching.click("Sound")
+  wait(200ms)
+  expect tab.attribute("Sound", "aria-checked") == "false" and tab.is_visible("The cat is purring.")
+}
+
 test "the cat can be stroked from the keyboard" {
   tab = open_room()
   tab.press_in("Stroke", "enter")

@@ -13,6 +13,9 @@ pub live is_on = not @muted.value
 // one.
 var audio: AudioContext? = none
 
+// A purr is handed to the browser two seconds ahead, so it isn't enough to start no more tones.
+tested claim @is_on or @audio is none
+
 pub fn toggle() { @muted.set(@is_on) }
 
 pub action wake() {
