@@ -16,11 +16,23 @@ var audio: AudioContext? = none
 // A purr is handed to the browser two seconds ahead, so it isn't enough to start no more tones.
 tested claim @is_on or @audio is none
 
-pub fn toggle() { @muted.set(@is_on) }
+pub fn toggle() {
+  @muted.set(@is_on)
+  wake()
+}
+
+task hush {
+  run while not @is_on
+
+  context = @audio else return
+  @audio = none
+  await context.close() catch _ { return }
+}
 
 pub action wake() {
   overlap if running
 
+  if not @is_on { return }
   if @audio is none and window.supports("AudioContext") { @audio = AudioContext() }
   context = @audio else return
 
@@ -33,7 +45,7 @@ pub action wake() {
 // `seconds` is how long the noises took to happen, and they're spread over as long again.
 pub fn play(noises: [Noise], seconds: F64) {
   context = @audio else return
-  if not @is_on or context.state != :running { return }
+  if context.state != :running { return }
   count = min(noises.size, most_at_once)
   for index in 0..count {
     start = context.current_time + seconds * F64(index) / F64(count)
