@@ -21,6 +21,11 @@ pub var tries = Tries()
 var hands = Hands()
 var cursor: Literal = "default"
 
+// No proof stops this file from putting in a new room or an old copy, which would move the cat.
+// Either would set the room's own clock back, behind the time that the frames have given it.
+var seconds_given = 0.0
+tested claim (@seconds_given - @room.seconds()).abs() < 0.005
+
 // This has a name so that app.stet can rule out every other call of Room.new.
 fn first_room() -> Room { Room() }
 
@@ -110,6 +115,7 @@ fn advance(seconds: F64) {
   claim before Room.advance(_, passed) { identical(passed, seconds) }
 
   @room.advance(seconds)
+  @seconds_given += seconds
   sound.play(@room.take_noises(), seconds)
   @tries.notice(@room)
 }

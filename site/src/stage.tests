@@ -1,5 +1,5 @@
 // These read back what no control reports: parts of the picture, and the pace of the frame loop.
-import test_tabs { BrowserTab, wait }
+import test_tabs { BrowserTab, css, wait }
 import ./helpers { canvas, color, is_sunlit, open_room, point_at, press_at }
 import ./room/geometry { point }
 
@@ -123,6 +123,22 @@ test "the cat waits two and a half seconds, at any frame rate and whatever the p
   expect not tab.is_visible("The cat is getting up.")
   wait(100ms)
   expect tab.is_visible("The cat is getting up.")
+}
+
+// This finds the controls for itself, so that the tested claim in stage.stet judges new ones too.
+test "no button or slider swaps the room for another" {
+  set_time_limit(120s)
+  tab = open_room()
+  controls = tab.count(css("button, input"))
+  expect controls >= 9
+
+  // Each is used twice, since one may put back what a later one has kept.
+  for _ in 0..2 * (controls + 1) {
+    for key in ["tab", "enter", "right"] { tab.press(key) }
+    wait(100ms)
+  }
+
+  expect tab.value("Right cord") == "0" and tab.value("Twist") == "27"
 }
 
 test "on a phone, a tap on the wand counts though the finger slips a little" {
