@@ -10,7 +10,7 @@
   --night: #17262a;
 }
 
-body { margin: 0; background: var(--night) }
+body { margin: 0 }
 
 /* On an upright or a narrow screen, the room is between the title and the controls. */
 main {
@@ -45,7 +45,14 @@ small { color: var(--dim-cream); font-size: 0.8rem; font-variant-numeric: tabula
 .tries li.done svg { color: var(--sun) }
 .tries svg { flex: none }
 
-.controls { grid-area: controls; position: relative; display: grid; gap: 0.6rem; padding: 0.7rem 1rem }
+.controls {
+  grid-area: controls;
+  position: relative;
+  display: grid;
+  gap: 0.6rem;
+  padding: 0.7rem 1rem;
+  background: var(--night);
+}
 
 .news { display: grid; grid-template-columns: 1fr 8.4rem; gap: 0.1rem 0.6rem; align-items: center }
 .news p { grid-column: 1 / -1; margin: 0; font: italic 1.05rem/1.3 var(--font-heading) }
