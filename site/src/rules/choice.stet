@@ -54,7 +54,7 @@ pub fn Choice.glance(edit self, sunshine: Sunshine) {
     }
   }
 
-  // It never ends up colder, and never flits from a patch that it has only just chosen.
+  // It never picks a patch that's darker at this glance, or flits from one that it has just chosen.
   claim sunshine[@patch] >= sunshine[here]
   claim if @patch != here { seen.size >= patience }
 
