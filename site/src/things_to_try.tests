@@ -1,5 +1,5 @@
 import test_tabs { BrowserTab, becomes_true, css, wait }
-import ./helpers { open_room, point_at, press_at }
+import ./helpers { is_cat, open_level_room, open_room, point_at, press_at }
 
 with test_tabs
 
@@ -108,4 +108,27 @@ test "everything on the list can be done with the keyboard alone" {
   tab.press_in("Let down", "enter")
   for _ in 0..3 { tab.press_in("Peek", "left") }
   expect becomes_true(8s, () => tab.is_visible("“Sorry, what was that last bit?”"))
+}
+
+// Peek's light falls well to the left of the cat, which has just begun to stretch.
+fn open_room_as_cat_gets_up() -> BrowserTab {
+  tab = open_level_room(100)
+  tab.press_in("Peek", "enter")
+  for _ in 0..3 { tab.press("left") }
+  expect becomes_true(4s, () => tab.is_visible("The cat is getting up."))
+  tab
+}
+
+test "if the peephole shuts while the cat stretches, it lies down again and hasn't been lured" {
+  set_time_limit(120s)
+  tab = open_room_as_cat_gets_up()
+  wait(each(0ms, 500ms))
+  tab.click("Peek")
+  for _ in 0..50 {
+    wait(100ms)
+    expect not tab.is_visible("The cat is off to a better patch.")
+  }
+
+  expect tab.is_visible("The cat would like its sun back.") and is_cat(tab, 66.0, 320.0)
+  expect not ticked(tab).has("Lure")
 }
