@@ -99,6 +99,11 @@ pub fn Cat.spot(self) -> Spot { @journey?.at else spot_of(@choice.patch) }
 pub fn Cat.glance(edit self, sunshine: Sunshine) {
   claim has_glanced(old self, self, sunshine)
 
+  // It never sets off for sun that has gone.
+  claim if @mood(true) == :walking and old @mood(true) != :walking {
+    has_led(@glances, @choice.patch, old @choice.patch, patience)
+  }
+
   @glances = proof_only(@glances + [sunshine])
   if @journey is none { @consider(sunshine) } else { @travel() }
   @sunshine = sunshine[@choice.patch]

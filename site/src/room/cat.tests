@@ -70,3 +70,70 @@ test "from any patch to any other, the cat stretches and then walks straight the
 
   expect cat.journey is none and cat.choice.patch == to
 }
+
+// The cat's rule, worked out slowly from all that it has seen since it lay down.
+data Model { patch: Patch, seen: List<Sunshine> = [], got_up_at: Int? = none }
+
+// These are in one row, and no two are equally far from a third, so the nearest is never in doubt.
+const model_patches: List<Patch> = [24, 25, 28, 30]
+
+fn Model.best(self) -> Patch? {
+  if @seen.size < 125 { return none }
+  latest = @seen[@seen.size - 125..]
+  model_patches
+    .filter(other => latest.all(sunshine => sunshine[other] - sunshine[@patch] >= 8))
+    .min_by(other => (-latest[124][other], (other - @patch).abs()))
+}
+
+fn Model.glance(edit self, sunshine: Sunshine) {
+  @seen.push(sunshine)
+  if @got_up_at is some(glance) {
+    if @seen.size == glance + 45 { self = Model { patch: @best() else @patch } }
+  } else if @best() is not none {
+    @got_up_at = @seen.size
+  }
+}
+
+// These fall on each side of the margin, and add up to each side of the wait and of the stretch.
+table Light | percent: Percent {
+  dark      | 0
+  faint     | 7
+  dim       | 8
+  fair      | 16
+  bright    | 100
+}
+
+table Span | glances: Int {
+  blink    | 1
+  stretch  | 44
+  pause    | 80
+  wait     | 125
+  both     | 169
+}
+
+// One patch's light changes, and then the floor stays as it is for a time.
+data Spell { patch: Int where 0 <= it < 4, light: Light, span: Span }
+
+test "however the light comes and goes, the cat gets up, stays or sets off as a slow model does" (
+  spells: List<Spell>,
+) {
+  set_time_limit(120s)
+  var cat = Cat(28), model = Model { patch: 28 }
+  var sunshine = List.filled(patch_count, Percent(0))
+  for spell in spells {
+    sunshine[model_patches[spell.patch]] = spell.light.percent
+    for _ in 0..spell.span.glances {
+      start = spot_of(model.patch)
+      cat.glance(sunshine)
+      model.glance(sunshine)
+      has_set_off = spot_of(model.patch) != start
+      expect (cat.mood(true) == :stretching) == (model.got_up_at is not none)
+      expect (cat.mood(true) == :walking) == has_set_off and (cat.spot() != start) == has_set_off
+      expect cat.sunshine == sunshine[model.patch]
+
+      // All the sun goes to a far corner until it has arrived.
+      while cat.mood(true) == :walking { watch(edit cat, 0, 100, 1) }
+      expect cat.spot() == spot_of(model.patch)
+    }
+  }
+}
