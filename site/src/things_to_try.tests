@@ -132,3 +132,23 @@ test "if the peephole shuts while the cat stretches, it lies down again and hasn
   expect tab.is_visible("The cat would like its sun back.") and is_cat(tab, 66.0, 320.0)
   expect not ticked(tab).has("Lure")
 }
+
+fn gauge(tab: BrowserTab) -> Int {
+  tab.texts(css(".news small"))[0].cut('%').0.to_int() else panic("the gauge has no number")
+}
+
+test "if the peephole outlasts the stretch, the cat is lured, and walks the whole way" {
+  set_time_limit(120s)
+  tab = open_room_as_cat_gets_up()
+  for _ in 0..9 {
+    expect tab.is_visible("The cat is getting up.") and gauge(tab) < 10
+    wait(100ms)
+  }
+
+  expect tab.is_visible("The cat is off to a better patch.") and ticked(tab).has("Lure")
+  is_left_open = each(true, false)
+  if not is_left_open { tab.click("Peek") }
+  wait(2s)
+  expect is_cat(tab, -131.0, 320.0) and not is_cat(tab, -30.0, 320.0)
+  expect if is_left_open { gauge(tab) > 30 } else { gauge(tab) == 0 }
+}

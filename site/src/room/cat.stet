@@ -1,6 +1,6 @@
 // The cat. Its Choice says where to be, and the rest is how it gets there and what it does then.
-import ../rules/choice { Choice, has_led, patience }
-import ../rules/patches { Patch, Percent, Sunshine, patch_count }
+import ../rules/choice { Choice, has_led, is_best, patience }
+import ../rules/patches { Patch, Percent, Sunshine }
 import ./day { Spot }
 import ./geometry { point }
 import ./sunshine { spot_of }
@@ -8,7 +8,9 @@ import ./sunshine { spot_of }
 pub const glance_seconds = 0.02
 
 const walking_speed = 135.0
-const stretch_seconds = 0.9
+
+// A stretch takes nine tenths of a second.
+const stretch_glances = 45
 
 // The cat stays awake this long after it has arrived or been disturbed.
 const wakeful_seconds = 2.0
@@ -26,12 +28,12 @@ pub type Mood =
   | basking
   | sleeping
 
-// A journey always ends at the chosen patch, so it has no goal of its own.
-type Journey { at: Spot, seconds: F64 = 0.0 }
+// A walk always ends at the chosen patch, so it has no goal of its own.
+type Activity = lying | stretching(glances_left: Int) | walking(at: Spot)
 
 pub type Cat {
   pub readonly choice: Choice,
-  journey: Journey? = none,
+  activity: Activity = :lying,
 
   // The sun on its patch, at the latest glance.
   pub readonly sunshine: Percent = 0,
@@ -49,51 +51,65 @@ pub type Cat {
   // Nothing but a glance at the floor can change the cat's patch, or move it.
   claim every pub method except [glance] { is_unmoved(old self, self) }
 
+  // Its choice goes by its latest glances, with none left out.
+  claim @choice.glances.size <= @glances.size
+  claim every at in @glances.size - @choice.glances.size..@glances.size {
+    @glances[at] == @choice.glances[at - (@glances.size - @choice.glances.size)]
+  }
+  claim if @activity is :walking(_) { @choice.glances.is_empty() }
+
 // The cat is where it was, and its wait has neither gone on nor started again.
 pub spec fn is_unmoved(before: Cat, after: Cat) -> Bool {
   identical(after.choice, before.choice)
-    and identical(after.journey, before.journey)
+    and identical(after.activity, before.activity)
     and after.glances == before.glances
 }
 
 // The cat has taken just one glance, which showed it `sunshine`, and has kept to its rules.
 pub spec fn has_glanced(before: Cat, after: Cat, sunshine: Sunshine) -> Bool {
-  after.glances == before.glances + [sunshine]
-    and if before.journey is none {
-      has_considered(before, after, sunshine)
-    } else {
-      // It doesn't change its mind on the way.
-      identical(after.choice, before.choice)
-    }
+  after.glances == before.glances + [sunshine] and match before.activity {
+    :lying => has_waited(before, after, sunshine)
+    :stretching(glances_left) => has_stretched(before, after, sunshine, glances_left)
+
+    // It doesn't change its mind on the way.
+    :walking(_) => identical(after.choice, before.choice) and after.activity is not :stretching(_)
+  }
 }
 
-// What one glance does to a cat that's lying down.
-spec fn has_considered(before: Cat, after: Cat, sunshine: Sunshine) -> Bool {
-  (here, chosen) = (before.choice.patch, after.choice.patch)
-  seen = before.choice.glances + [sunshine]
+// A cat that's lying down gets up just when some patch has stayed sunnier than its own.
+spec fn has_waited(before: Cat, after: Cat, sunshine: Sunshine) -> Bool {
+  has_stayed(before, after, sunshine)
+    and after.activity == if after.choice.best is none { :lying } else { :stretching(45) }
+}
 
-  // It stays and remembers the glance, or gets up for a patch that has stayed sunnier.
-  is_fair = if chosen == here {
-    after.journey is none and after.choice.glances == seen
-  } else {
-    has_led(seen, chosen, here, patience)
-      and after.journey is not none
-      and after.choice.glances.is_empty()
+// As a stretch ends, the cat sets off for the best patch. If there's none, it lies down again.
+spec fn has_stretched(before: Cat, after: Cat, sunshine: Sunshine, glances_left: Int) -> Bool {
+  if glances_left > 1 {
+    return has_stayed(before, after, sunshine)
+      and after.activity is :stretching(left)
+      and left == glances_left - 1
   }
 
-  // A patch that has won is passed up only for one that's as sunny.
-  is_keen = every other in 0..patch_count {
-    if has_led(seen, other, here, patience) {
-      chosen != here and sunshine[chosen] >= sunshine[other]
-    }
+  (here, seen) = (before.choice.patch, before.choice.glances + [sunshine])
+  after.choice.glances.is_empty() and match after.activity {
+    :walking(_) => is_best(after.choice.patch, seen, here)
+    :lying => is_best(none, seen, here) and after.choice.patch == here
+    :stretching(_) => false
   }
+}
 
-  is_fair and is_keen and identical(after.spot(), before.spot())
+// The cat is still on its own patch, and remembers the glance.
+spec fn has_stayed(before: Cat, after: Cat, sunshine: Sunshine) -> Bool {
+  after.choice.patch == before.choice.patch
+    and after.choice.glances == before.choice.glances + [sunshine]
+    and identical(after.spot(), before.spot())
 }
 
 pub fn Cat.new(patch: Patch) -> Cat { Cat { choice: Choice(patch) } }
 
-pub fn Cat.spot(self) -> Spot { @journey?.at else spot_of(@choice.patch) }
+pub fn Cat.spot(self) -> Spot {
+  if @activity is :walking(at) { at } else { spot_of(@choice.patch) }
+}
 
 // The cat doesn't compare patches on the way to one, so its wait begins when it lies down.
 pub fn Cat.glance(edit self, sunshine: Sunshine) {
@@ -105,50 +121,70 @@ pub fn Cat.glance(edit self, sunshine: Sunshine) {
   }
 
   @glances = proof_only(@glances + [sunshine])
-  if @journey is none { @consider(sunshine) } else { @travel() }
+  match @activity {
+    :lying => {
+      @choice.glance(sunshine)
+      if @choice.best is some(best) { @get_up(best) }
+    }
+    :stretching(glances_left) => {
+      @choice.glance(sunshine)
+      if glances_left > 1 { @activity = :stretching(glances_left - 1) } else { @end_stretch() }
+    }
+    :walking(_) => @walk_on()
+  }
+
   @sunshine = sunshine[@choice.patch]
   @warmth += (F64(@sunshine) - @warmth) * glance_seconds
   @calm_seconds += glance_seconds
   @purr_left = max(@purr_left - glance_seconds, 0.0)
 }
 
-fn Cat.consider(edit self, sunshine: Sunshine) {
-  here = @choice.patch
-  @choice.glance(sunshine)
-  if @choice.patch == here { return }
-  @journey = Journey { at: spot_of(here) }
-  @faces_left = spot_of(@choice.patch).x < spot_of(here).x
+fn Cat.get_up(edit self, toward: Patch) {
+  @face(toward)
+  @activity = :stretching(stretch_glances)
 }
 
-fn Cat.travel(edit self) {
-  Journey { at, seconds } = @journey else return
-  goal = spot_of(@choice.patch)
-  stride = if seconds < stretch_seconds { 0.0 } else { walking_speed * glance_seconds }
-  next = point(at.x, at.depth).toward(point(goal.x, goal.depth), stride)
-  reached = Spot { x: next.x, depth: next.y }
-  @journey = if reached == goal {
-    none
+// The cat chooses and takes its first step at one glance, so the light can't go in between.
+fn Cat.end_stretch(edit self) {
+  here = @choice.patch
+  if @choice.best is some(best) {
+    @face(best)
+    @choice = Choice(best)
+    @activity = :walking(step_toward(spot_of(here), spot_of(best)))
   } else {
-    Journey { at: reached, seconds: seconds + glance_seconds }
+    @choice = Choice(here)
+    @activity = :lying
+    @disturb()
   }
+}
 
+fn Cat.face(edit self, patch: Patch) { @faces_left = spot_of(patch).x < @spot().x }
+
+fn Cat.walk_on(edit self) {
+  :walking(at) = @activity else return
+  goal = spot_of(@choice.patch)
+  reached = step_toward(at, goal)
+  @activity = if reached == goal { :lying } else { :walking(reached) }
   @disturb()
+}
+
+fn step_toward(at: Spot, goal: Spot) -> Spot {
+  next = point(at.x, at.depth).toward(point(goal.x, goal.depth), walking_speed * glance_seconds)
+  Spot { x: next.x, depth: next.y }
 }
 
 pub fn Cat.disturb(edit self) { @calm_seconds = 0.0 }
 
 // Returns whether this starts a purr. No amount of stroking will keep the cat from the sun.
 pub fn Cat.stroke(edit self) -> Bool {
-  if @journey is not none or @purr_left > 0.0 { return false }
+  if @activity is not :lying or @purr_left > 0.0 { return false }
   @purr_left = purr_seconds
   true
 }
 
 pub fn Cat.mood(self, is_daytime: Bool) -> Mood {
-  if @journey is some(journey) {
-    return if journey.seconds < stretch_seconds { :stretching } else { :walking }
-  }
-
+  if @activity is :stretching(_) { return :stretching }
+  if @activity is :walking(_) { return :walking }
   if @purr_left > 0.0 { return :purring }
   if @choice.temptation() > 0.3 { return :tempted }
   if @calm_seconds < wakeful_seconds { return :watchful }

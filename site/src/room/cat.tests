@@ -1,3 +1,5 @@
+import ../rules/patches { patch_count }
+
 // Shows the cat a floor that's dark but for one patch.
 fn watch(edit cat: Cat, lit: Patch, percent: Percent, glances: Int) {
   sunshine = List.filled_by(patch_count, patch => if patch == lit { percent } else { Percent(0) })
@@ -21,11 +23,13 @@ test "the cat notices a better patch, stretches, walks there and falls asleep" {
 
 test "a new patch has to wait until the cat has lain down" {
   var cat = Cat(22)
-  watch(edit cat, 32, 100, 125)
+  watch(edit cat, 32, 100, 170)
   while cat.spot() != spot_of(32) { watch(edit cat, 0, 100, 1) }
   watch(edit cat, 0, 100, 124)
-  expect cat.choice.patch == 32
+  expect cat.activity == :lying
   watch(edit cat, 0, 100, 1)
+  expect cat.mood(true) == :stretching
+  watch(edit cat, 0, 100, 45)
   expect cat.choice.patch == 0
 }
 
@@ -50,25 +54,57 @@ test "a cat that's being stroked still leaves for the sun" {
 
 fn distance(from: Spot, to: Spot) -> F64 { point(to.x - from.x, to.depth - from.depth).length() }
 
-// The sun goes back to the old patch as soon as the cat is up, which doesn't turn it round.
+// The sun goes back to the old patch as soon as the cat has set off, which doesn't turn it round.
 test "from any patch to any other, the cat stretches and then walks straight there" (
   from: Patch,
   to: Patch,
 ) {
   var cat = Cat(from)
-  watch(edit cat, to, 100, 125)
   (start, goal) = (spot_of(from), spot_of(to))
   length = distance(start, goal)
 
-  // It stretches for 45 glances, and then goes 2.7 millimeters at each.
-  for glance in 0..=45 + (length / 2.7).ceil().to_int_clamped() {
-    walked = (F64(glance - 45) * 2.7).clamp(0.0, length)
+  // It waits for 125 glances and stretches for 45, and from then on goes 2.7 millimeters at each.
+  for _ in 0..170 {
+    expect cat.spot() == start
+    watch(edit cat, to, 100, 1)
+  }
+
+  for steps in 1..=(length / 2.7).ceil().to_int_clamped() {
+    walked = min(F64(steps) * 2.7, length)
     expect distance(start, cat.spot()).is_near(walked, 0.001)
     expect distance(cat.spot(), goal).is_near(length - walked, 0.001)
     watch(edit cat, from, 100, 1)
   }
 
-  expect cat.journey is none and cat.choice.patch == to
+  expect cat.activity == :lying and cat.choice.patch == to
+}
+
+test "the cat sets off for the sunniest patch that has lasted, whichever it got up for" {
+  (dim, bright) = (25, 30)
+  (bright_from, goal) = each((21, bright), (46, bright), (47, dim), (61, dim))
+  var cat = Cat(27), sunshine = List.filled(patch_count, Percent(0))
+  sunshine[dim] = 20
+  for glance in 1..=250 {
+    if glance == bright_from { sunshine[bright] = 50 }
+    cat.glance(sunshine)
+    expect (cat.mood(true) == :stretching) == (125 <= glance < 170)
+    if glance >= 125 { expect cat.faces_left == (glance < 170 or goal == dim) }
+  }
+
+  expect cat.spot() == spot_of(goal)
+}
+
+test "one flicker during the stretch lays the cat down again, and its wait starts afresh" {
+  flicker = each(126, 140, 170)
+  var cat = Cat(27)
+  for glance in 1..=400 {
+    watch(edit cat, 25, if glance == flicker { 7 } else { 20 }, 1)
+    expect (cat.mood(true) == :stretching) == (125 <= glance < 170 or 295 <= glance < 340)
+    expect (cat.spot() == spot_of(27)) == (glance < 340)
+    if glance == 170 { expect cat.mood(true) == :watchful }
+  }
+
+  expect cat.spot() == spot_of(25)
 }
 
 // The cat's rule, worked out slowly from all that it has seen since it lay down.

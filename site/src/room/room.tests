@@ -11,8 +11,10 @@ test "in a dark room, the cat goes to the light from a peephole" {
   // This light lands 320 from the wall, and 131 to the left.
   room.put_finger(1, point(-131.0, 237.0))
   room.advance(2.5)
-  expect room.cat.choice.patch == first_patch
+  expect room.cat.choice.patch == first_patch and room.mood() == :tempted
   room.advance(1.0)
+  expect room.mood() == :stretching
+  room.advance(0.9)
   expect room.cat.choice.patch == 25
 }
 
@@ -51,6 +53,23 @@ test "left alone, the cat keeps moving as the clouds go over, and is mostly in t
   }
 
   expect 3 <= moves <= 10 and sunny_seconds >= 60
+}
+
+test "left alone for a day, the cat ends at most one walk somewhere darker than it left" {
+  set_time_limit(120s)
+  var room = Room(), left = first_patch, walks = 0, darker = 0
+  room.hour = 7.0
+  while room.hour < 19.0 {
+    room.advance(glance_seconds)
+    patch = room.cat.choice.patch
+    if patch == left or room.mood() == :walking { continue }
+    light = sunshine.measure(room.sun(), room.openings())
+    walks += 1
+    if light[patch] < light[left] { darker += 1 }
+    left = patch
+  }
+
+  expect walks >= 12 and darker <= 1
 }
 
 test "a strum is heard from the top slat to the bottom one, and then the room is quiet" {

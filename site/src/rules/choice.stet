@@ -9,21 +9,27 @@ pub const patience = 125
 // It takes this many percentage points more sun to be worth getting up for.
 pub const margin = 8
 
-type Streak = Int where 0 <= it < patience
+// A streak stops growing once it's long enough.
+type Streak = Int where 0 <= it <= patience
 
 pub type Choice {
   pub readonly patch: Patch,
 
+  // Where the cat would go, if it set off at the latest glance.
+  pub readonly best: Patch? = none,
+
   // For each patch, how many of the latest glances in a row have found it sunnier.
   streaks: List<Streak>,
 
-  // Every glance since the cat chose its patch. Only the proofs keep this.
+  // Every glance since the cat lay down on its patch. Only the proofs keep this.
   pub readonly glances: ProofOnly<List<Sunshine>>,
 }
+  claim is_best(@best, @glances, @patch)
   claim @streaks.size == patch_count
   claim every other in 0..patch_count {
     streak = @streaks[other]
-    has_led(@glances, other, @patch, streak) and not has_led(@glances, other, @patch, streak + 1)
+    has_led(@glances, other, @patch, streak)
+      and (streak == patience or not has_led(@glances, other, @patch, streak + 1))
   }
 
 // Whether `other` was sunnier than `here` at every one of the last `count` glances.
@@ -33,47 +39,47 @@ pub spec fn has_led(glances: [Sunshine], other: Int, here: Int, count: Int) -> B
   }
 }
 
+// Whether `best` is the sunniest of the patches that have stayed sunnier than `here`, and the
+// nearest of any that tie. It's none just when there's no such patch.
+pub spec fn is_best(best: Patch?, glances: [Sunshine], here: Patch) -> Bool {
+  match best {
+    none => every other in 0..patch_count { not has_led(glances, other, here, patience) }
+    some(chosen) => has_led(glances, chosen, here, patience) and every other in 0..patch_count {
+      if has_led(glances, other, here, patience) {
+        latest = glances[glances.size - 1]
+        is_as_near = steps_between(chosen, here) <= steps_between(other, here)
+        latest[chosen] > latest[other] or (latest[chosen] == latest[other] and is_as_near)
+      }
+    }
+  }
+}
+
 pub fn Choice.new(patch: Patch) -> Choice {
   claim result.patch == patch and result.glances.is_empty()
 
   Choice { patch, streaks: List.filled(patch_count, 0), glances: proof_only([]) }
 }
 
-// Takes one glance at the floor, which may change the cat's mind.
+// Takes one glance at the floor, which may change the best patch to go to.
 pub fn Choice.glance(edit self, sunshine: Sunshine) {
-  spec here = old @patch
-  spec seen = old @glances + [sunshine]
-
-  // The cat moves only to a patch that has stayed sunnier than its own.
-  claim if @patch != here { has_led(seen, @patch, here, patience) }
-
-  // If there are such patches, it does move, and to the sunniest of them.
-  claim every other in 0..patch_count {
-    if has_led(seen, other, here, patience) {
-      @patch != here and sunshine[@patch] >= sunshine[other]
-    }
-  }
+  claim @patch == old @patch and @glances == old @glances + [sunshine]
 
   // It never picks a patch that's darker at this glance, or flits from one that it has just chosen.
-  claim sunshine[@patch] >= sunshine[here]
-  claim if @patch != here { seen.size >= patience }
+  claim if @best is some(best) {
+    sunshine[best] > sunshine[@patch] and @glances.size >= patience
+  }
 
-  claim if @patch == here { @glances == seen } else { @glances.is_empty() }
-
-  streaks = List.filled_by(patch_count, other => {
-    if sunshine[other] >= sunshine[@patch] + margin { @streaks[other] + 1 } else { 0 }
+  @streaks = List.filled_by(patch_count, other => {
+    is_sunnier = sunshine[other] >= sunshine[@patch] + margin
+    Streak(if is_sunnier { min(@streaks[other] + 1, patience) } else { 0 })
   })
 
-  if best_of(streaks, sunshine, @patch) is some(better) {
-    self = Choice(better)
-  } else {
-    @streaks = streaks.map(streak => Streak(streak))
-    @glances = proof_only(@glances + [sunshine])
-  }
+  @best = best_of(@streaks, sunshine, @patch)
+  @glances = proof_only(@glances + [sunshine])
 }
 
 // The sunniest of the patches that have outlasted the cat's patience. A tie goes to the nearest.
-fn best_of(streaks: [Int], sunshine: Sunshine, here: Patch) -> Patch? {
+fn best_of(streaks: [Streak], sunshine: Sunshine, here: Patch) -> Patch? {
   require streaks.size == patch_count
 
   var best: Patch? = none
