@@ -83,6 +83,25 @@ test "the afternoon's light falls to the left, and at night the cat sleeps where
   expect cat_news(tab) == ["The cat is asleep for the night.", "0% sun on its patch"]
 }
 
+test "at night, slow presses of Left turn the clock back, and it goes on two seconds later" {
+  set_time_limit(120s)
+  tab = open_room()
+  tab.type("Time", "84")
+  tab.press_in("Time", "left")
+  for _ in 0..3 {
+    wait(1s)
+    tab.press("left")
+  }
+
+  expect readings(tab)[3] == "8:00 pm"
+  wait(1500ms)
+  expect readings(tab)[3] == "8:00 pm"
+  wait(2500ms)
+
+  // The clock rounds down, and this is the very end of the hour.
+  expect ["8:59 pm", "9:00 pm"].has(readings(tab)[3])
+}
+
 test "on a phone, the room and all of its controls fit without scrolling" {
   tab = open_room()
   (width, height) = each((375, 667), (844, 390))
