@@ -31,7 +31,7 @@ fn first_room() -> Room { Room() }
 
 pub fn pull_cord(side: Side, pull: F64) { @room.pull_cord(side, pull) }
 pub fn twist_to(twist: F64) { @room.wand.twist_to(twist) }
-pub fn set_hour(hour: F64) { @room.hour = hour }
+pub fn set_hour(hour: F64) { @room.set_hour(hour) }
 pub fn strum() { @room.strum() }
 pub fn toggle_peephole() { @room.toggle_peephole() }
 pub fn nudge_peephole(direction: Point) { @room.nudge_peephole(direction) }

@@ -23,7 +23,7 @@ const steps_per_glance = (glance_seconds / step_seconds).round().to_int_clamped(
 pub type Room {
   pub readonly slats: Slats,
   pub wand: Wand,
-  pub hour: F64 = 10.0,
+  pub readonly hour: F64 = 10.0,
   pub readonly cat: Cat = Cat(first_patch),
   pub readonly figure: Figure = Figure {},
   pub readonly cords: [Cord; 2],
@@ -65,6 +65,8 @@ pub fn Room.cord(self, side: Side) -> read Cord { @cords[Int(side)] }
 pub fn Room.pull_cord(edit self, side: Side, pull: F64) { @cords[Int(side)].pull_to(pull) }
 pub fn Room.hold_cord(edit self, side: Side, tassel: Point) { @cords[Int(side)].hold(tassel) }
 pub fn Room.let_go_of_cord(edit self, side: Side) { @cords[Int(side)].let_go() }
+
+pub fn Room.set_hour(edit self, hour: F64) { @hour = hour }
 
 pub fn Room.seconds(self) -> F64 { F64(@steps_taken) * step_seconds }
 pub fn Room.sun(self) -> Sun { Sun.at(@hour) }

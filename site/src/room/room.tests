@@ -2,7 +2,7 @@ import ./geometry { point }
 
 test "in a dark room, the cat goes to the light from a peephole" {
   var room = Room()
-  room.hour = 13.0
+  room.set_hour(13.0)
   room.wand.twist_to(1.0)
   room.hold_cord(:left, point(0.0, 900.0))
   room.advance(4.0)
@@ -58,7 +58,7 @@ test "left alone, the cat keeps moving as the clouds go over, and is mostly in t
 test "left alone for a day, the cat ends at most one walk somewhere darker than it left" {
   set_time_limit(120s)
   var room = Room(), left = first_patch, walks = 0, darker = 0
-  room.hour = 7.0
+  room.set_hour(7.0)
   while room.hour < 19.0 {
     room.advance(glance_seconds)
     patch = room.cat.choice.patch
@@ -117,4 +117,32 @@ test "a peephole at the very top lets no light through the head rail" {
   expect room.slats.y(21, 12) == 434.0
   expect sunshine.is_clear(room.openings(), point(0.0, 425.0))
   expect not sunshine.is_clear(room.openings(), point(0.0, 427.0))
+}
+
+// The Time slider goes to a quarter of an hour, and is left there for some tenths of a second.
+data Slide { quarter: Int where 0 <= it <= 95, tenths: Int where 0 <= it <= 25 }
+
+fn expect_clock_to_follow(slides: [Slide]) {
+  var room = Room()
+  for slide in slides {
+    var hour = F64(slide.quarter) / 4.0
+    room.set_hour(hour)
+    still_steps = if 7.0 <= hour < 19.0 { 0 } else { 500 }
+    for step in 0..25 * slide.tenths {
+      room.step()
+      if step >= still_steps { hour = day.later(hour, 0.004) }
+      expect room.hour == hour
+    }
+  }
+}
+
+test "the clock waits two seconds if its latest move was to the night, and otherwise runs" (
+  slides: [Slide; 3],
+) {
+  set_time_limit(120s)
+  expect_clock_to_follow(slides)
+}
+
+test "for the clock's wait, the night is from 7:00 pm to 6:45 am" {
+  expect_clock_to_follow([Slide { quarter: each(27, 28, 75, 76), tenths: 25 }])
 }

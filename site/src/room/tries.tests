@@ -96,7 +96,7 @@ test "a lure is ticked off when the cat sets off for the peephole's light, and n
 ) {
   set_time_limit(120s)
   var room = Room(), tries = Tries()
-  room.hour = F64(hour)
+  room.set_hour(F64(hour))
   room.pull_cord(:left, F64(percent_up) / 100.0)
   room.wand.twist_to(1.0)
   room.put_finger(1, place.point())
