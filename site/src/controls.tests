@@ -102,6 +102,14 @@ test "at night, slow presses of Left turn the clock back, and it goes on two sec
   expect ["8:59 pm", "9:00 pm"].has(readings(tab)[3])
 }
 
+test "a move to the daytime ends the clock's pause" {
+  tab = open_room()
+  tab.type("Time", "84")
+  tab.type("Time", "52")
+  wait(1s)
+  expect readings(tab)[3] == "1:02 pm"
+}
+
 test "on a phone, the room and all of its controls fit without scrolling" {
   tab = open_room()
   (width, height) = each((375, 667), (844, 390))

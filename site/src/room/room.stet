@@ -20,6 +20,9 @@ const peeking_finger = -11
 
 const steps_per_glance = (glance_seconds / step_seconds).round().to_int_clamped()
 
+// The night runs faster than a key is pressed, so the clock waits two seconds when it's set to it.
+const night_pause_steps = (2.0 / step_seconds).round().to_int_clamped()
+
 pub type Room {
   pub readonly slats: Slats,
   pub wand: Wand,
@@ -43,6 +46,7 @@ pub type Room {
   taps: List<Press> = [],  // These are waiting for the next step.
   noises: List<Noise> = [],
   steps_taken: Int = 0,
+  clock_pause: Int = 0,      // The hour stands still for this many more steps.
   spare_seconds: F64 = 0.0,  // This is time that has passed, but not enough of it for a step.
 }
   // The cat has been here from the start, and has glanced at every fifth step and at no other time.
@@ -66,7 +70,10 @@ pub fn Room.pull_cord(edit self, side: Side, pull: F64) { @cords[Int(side)].pull
 pub fn Room.hold_cord(edit self, side: Side, tassel: Point) { @cords[Int(side)].hold(tassel) }
 pub fn Room.let_go_of_cord(edit self, side: Side) { @cords[Int(side)].let_go() }
 
-pub fn Room.set_hour(edit self, hour: F64) { @hour = hour }
+pub fn Room.set_hour(edit self, hour: F64) {
+  @hour = hour
+  @clock_pause = if day.is_daytime(hour) { 0 } else { night_pause_steps }
+}
 
 pub fn Room.seconds(self) -> F64 { F64(@steps_taken) * step_seconds }
 pub fn Room.sun(self) -> Sun { Sun.at(@hour) }
@@ -152,7 +159,7 @@ fn Room.step(edit self) {
     is_unmoved(old @cat, @cat)
   }
 
-  @hour = day.later(@hour, step_seconds)
+  if @clock_pause > 0 { @clock_pause -= 1 } else { @hour = day.later(@hour, step_seconds) }
   @step_tackle()
   presses = @step_fingers()
   @slats.step(@cord(:left).rail(), @cord(:right).rail(), presses)

@@ -146,3 +146,21 @@ test "the clock waits two seconds if its latest move was to the night, and other
 test "for the clock's wait, the night is from 7:00 pm to 6:45 am" {
   expect_clock_to_follow([Slide { quarter: each(27, 28, 75, 76), tenths: 25 }])
 }
+
+test "while the clock waits, the slats, the cords and the cat carry on" {
+  var paused = Room()
+  paused.pull_cord(:left, 0.4)
+  paused.advance(3.0)
+  expect paused.mood() == :stretching
+  paused.strum()
+  paused.pull_cord(:right, 0.5)
+  var running = copy paused
+  paused.set_hour(21.0)
+  running.hour = 21.0
+  paused.advance(1.5)
+  running.advance(1.5)
+
+  expect paused.hour == 21.0 and running.hour > 21.7 and paused.mood() == :watchful
+  expect paused.slats == running.slats and paused.cords == running.cords
+  expect paused.figure == running.figure
+}
