@@ -191,3 +191,22 @@ test "the arrow keys move Peek's peephole, which starts in the middle each time"
   wait(2s)
   expect is_slat(tab, -135.0, 312.0) and not is_slat(tab, 0.0, 228.0)
 }
+
+test "the arrow keys stop the peephole at each edge of the slats, so it comes straight back" {
+  set_time_limit(120s)
+  (out, x, y, back, presses) = each(
+    ("up", 0.0, 396.0, "down", 4),
+    ("down", 0.0, 60.0, "up", 4),
+    ("left", -225.0, 228.0, "right", 5),
+    ("right", 225.0, 228.0, "left", 5),
+  )
+
+  tab = open_level_room(100)
+  tab.press_in("Peek", "enter")
+  for _ in 0..10 { tab.press(out) }
+  wait(1500ms)
+  expect not is_slat(tab, x, y) and is_slat(tab, 0.0, 240.0)
+  for _ in 0..presses { tab.press(back) }
+  wait(1500ms)
+  expect not is_slat(tab, 0.0, 210.0) and not is_slat(tab, 0.0, 246.0)
+}
