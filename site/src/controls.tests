@@ -160,7 +160,7 @@ test "the sound can be turned off, and stays off after a reload" {
   expect tab.attribute("Sound", "aria-checked") == "true"
 }
 
-// No test can hear the speakers, so it's the tested claim in sound.stet that judges this.
+// A page test can't hear, so the tested claim in sound.stet judges this. test/speakers.py listens.
 test "turning the sound off cuts a purr short, in this tab or from another" {
   tab = open_room()
   switching = if each(true, false) { tab } else { open_room() }
