@@ -53,3 +53,10 @@ test "of equally sunny patches, the cat takes the nearest" {
   watch(edit choice, lit([(0, 80), (29, 80), (54, 80), (28, 79)]), 125)
   expect choice.best == 29
 }
+
+test "a row counts for as much as a place along it, in judging which patch is nearest" {
+  (near, far) = each((28, 5), (38, 25))
+  var choice = Choice(27)
+  watch(edit choice, lit([(near, 80), (far, 80)]), 125)
+  expect choice.best == near
+}
