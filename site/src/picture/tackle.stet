@@ -5,8 +5,8 @@ import ../room/geometry { Point, point }
 import ../room/wand { Wand, wand_length, wand_top }
 import ./color { hex }
 import ./painter { Painter, box, curve, line, oval }
-import ./venetian { string }
 
+const string = hex(0xfff6e2)
 const brass = hex(0xf0a93c)
 const shadow = hex(0x2a1a10)
 

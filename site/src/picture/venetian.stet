@@ -5,15 +5,19 @@ import ../rules/column { slat_count }
 import ../room/bands { Band, edge_at, head_rail_bottom, rail_band, slat_band }
 import ../room/geometry { Point, half_width, head_y, mix, point, share_along, station_x }
 import ../room/room { Room }
+import ../room/slats { Slats }
 import ./color { Color, hex }
 import ./painter { Painter, box, line }
 
 const enamel = hex(0xf3e7cd)
 const seam = hex(0x7d6446)
-pub const string = hex(0xfff6e2)
+
+// The ladders are dark, so that they show against shut slats as well as the sky.
+const twine = hex(0x6b4526)
 
 // The ladders are just inside the slats' ends.
 const ladder_x = half_width - 16.0
+const rung_reach = 5.0
 
 // The tips lap over the frame, or a line of sky would show where they meet it.
 const tip_x = half_width + 3.0
@@ -28,7 +32,10 @@ pub fn paint_blinds(painter: Painter, room: Room) {
     paint_band(painter, face, enamel * (1.0 + glint))
   }
 
-  for x in [-ladder_x, ladder_x] { paint_ladder(painter, x, edge_at(rail.low, share_along(x))) }
+  for x in [-ladder_x, ladder_x] {
+    paint_ladder(painter, room.slats, x, edge_at(rail.low, share_along(x)))
+  }
+
   paint_head_rail(painter)
 }
 
@@ -46,14 +53,21 @@ fn paint_band(painter: Painter, band: Band, color: Color) {
   painter.stroke(line(edge_points(band.low)), seam, 0.9, opacity: 0.7)
 }
 
-fn paint_ladder(painter: Painter, x: F64, bottom: F64) {
-  for side in [-3.0, 3.0] {
-    strand = line([point(x + side, head_y), point(x + side, bottom)])
-    painter.stroke(strand, seam, 2.2, opacity: 0.35)
-    painter.stroke(strand, string, 1.1)
+// Each rung is just under its slat, and is gathered with it.
+fn paint_ladder(painter: Painter, slats: Slats, x: F64, bottom: F64) {
+  (left, right) = (x - rung_reach, x + rung_reach)
+  ladder = Path2D()
+  for side in [left, right] {
+    ladder.add_path(line([point(side, head_y), point(side, bottom)]))
   }
 
-  painter.fill(box(x - 6.0, bottom - 3.0, x + 6.0, bottom + 2.0, radius: 2.0), seam)
+  for slat in 0..slat_count {
+    y = slats.straight_y(slat, x) - 3.0
+    ladder.add_path(line([point(left, y), point(right, y)]))
+  }
+
+  painter.stroke(ladder, twine, 2.0)
+  painter.fill(box(left - 3.0, bottom - 3.0, right + 3.0, bottom + 2.0, radius: 2.0), seam)
 }
 
 fn outline(band: Band) -> Path2D {

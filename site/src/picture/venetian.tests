@@ -1,5 +1,5 @@
 import test_tabs { wait }
-import ../helpers { is_slat, open_level_room }
+import ../helpers { color, is_slat, open_level_room }
 
 with test_tabs
 
@@ -40,4 +40,19 @@ test "a twist is drawn rippling down from the top slat to the bottom one" {
   tab.type("Twist", "100")
   wait(300ms)
   expect is_slat(tab, 200.0, 408.5) and not is_slat(tab, 200.0, 28.5)
+}
+
+test "against shut slats, by day or night, both ladders show their strings and a rung for each slat" {
+  set_time_limit(120s)
+  tab = open_level_room(100)
+  tab.type("Time", each("52", "0"))
+  wait(100ms)
+  for x in [-254.0, 254.0] {
+    for slat in 0..22 {
+      y = 19.0 * F64(slat + 1)
+      dark = color(tab, x, y + 3.0).r * 6 / 10
+      expect color(tab, x - 5.0, y + 3.0).r < dark and color(tab, x + 5.0, y + 3.0).r < dark
+      expect color(tab, x, y - 3.0).r < dark
+    }
+  }
 }
