@@ -9,6 +9,11 @@ const least_width = 720.0
 const top = 520.0
 const bottom = -370.0
 
+// The cat can lie this far from the wall. It's kept this far from the canvas's sides, which allows
+// for its tail, and for its being ahead of `follows_x` as it walks.
+const nearest_cat = 500.0
+const cat_clearance = 150.0
+
 // The canvas is `width` by `height` CSS pixels, and `follows_x` is where the cat is.
 pub data Camera { width: F64, height: F64, follows_x: F64 = 0.0 }
 
@@ -27,11 +32,14 @@ pub fn Camera.point_under(self, x: F64, y: F64) -> Point {
 // How much bigger a thing looks at this depth than it would on the wall.
 pub fn magnification(depth: F64) -> F64 { eye_distance / (eye_distance - depth) }
 
-// On a narrow canvas the eye moves sideways to keep the cat in view. The wall stays where it is,
-// so that nothing slips from under a finger.
+// The eye moves sideways to keep the cat in view: all the time on a narrow canvas, and on a wide
+// one as the cat nears the edge. The wall stays where it is, so that nothing slips from under a
+// finger.
 pub fn Camera.eye(self) -> Point {
-  narrowness = ((735.0 - @width / 2.0 / @zoom()) / 200.0).clamp(0.0, 1.9)
-  point(@follows_x * narrowness, eye_y)
+  (edge, scale) = (@width / 2.0 / @zoom(), magnification(nearest_cat))
+  narrowness = ((735.0 - edge) / 200.0).clamp(0.0, 1.9)
+  overhang = (@follows_x.abs() + cat_clearance) * scale - edge
+  point(@follows_x.sign() * max(@follows_x.abs() * narrowness, overhang / (scale - 1.0)), eye_y)
 }
 
 // Where a point that's `depth` from the wall appears.

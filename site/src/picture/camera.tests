@@ -23,3 +23,14 @@ test "the cat's head and body are in view on every patch, on any canvas" {
     expect foot.x.abs() + 70.0 * magnification(spot.depth) <= corner.x and foot.y > corner.y
   }
 }
+
+// The tip of its tail can be 127 from its middle.
+test "in a wide window, the whole cat is clear of both sides on every patch" {
+  (width, height) = each((1500.0, 890.0), (1366.0, 768.0), (1440.0, 900.0))
+  for patch in 0..patch_count {
+    spot = spot_of(patch)
+    camera = Camera { width, height, follows_x: spot.x }
+    reach = camera.on_floor(spot.x, spot.depth).x.abs() + 140.0 * magnification(spot.depth)
+    expect reach <= camera.point_under(width, height).x
+  }
+}

@@ -90,3 +90,32 @@ test "the cat is drawn getting up where it lay, and then at each stage of its wa
   expect_cat_along_the_way(tab, 1.0)
   expect not is_sunlit(tab, -146.0, 425.0)
 }
+
+// Even in the shade, the cat's fur is bluer than the floor.
+fn is_fur(tab: BrowserTab, x: F64, y: F64) -> Bool {
+  found = color(tab, x, y)
+  found.b > 50 and found.b * 100 > found.r * 80
+}
+
+fn is_phone_cord(tab: BrowserTab, x: F64, y: F64) -> Bool {
+  found = color(tab, x, y)
+  found.r * 10 > found.g * 15
+}
+
+test "on the morning's farthest patch, the cat is clear of the edge and behind the phone's cord" {
+  set_time_limit(120s)
+  tab = open_level_room(100)
+  tab.type("Time", "32")
+  press_at(tab, 225.0, 312.0)
+  expect becomes_true(5s, () => tab.is_visible("The cat is off to a better patch."))
+  for _ in 0..12 {
+    wait(400ms)
+    expect every step in 0..16 { not is_fur(tab, 735.0, -320.0 + 10.0 * F64(step)) }
+  }
+
+  // Along a line through the cat, there's fur on both sides of the cord.
+  xs = List.filled_by(150, step => 400.0 + 2.0 * F64(step))
+  fur = xs.filter(x => is_fur(tab, x, -300.0))
+  expect fur.size > 30
+  expect xs.count(x => fur[0] < x < fur[fur.size - 1] and is_phone_cord(tab, x, -300.0)) >= 2
+}

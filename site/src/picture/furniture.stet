@@ -1,6 +1,7 @@
 // A plant, and the telephone whose receiver the player is holding.
 import browser
 import ../room/geometry { Point, point, scatter }
+import ./camera { Camera, magnification }
 import ./color { hex }
 import ./painter { Painter, box, curve, line, oval }
 
@@ -12,13 +13,24 @@ const clay = hex(0xc9784f)
 const leaf = hex(0x74b374)
 
 const table_height = 150.0
+const table_depth = 70.0
 
 pub fn paint_furniture(painter: Painter, clock: F64) {
   painter.placed(painter.camera.on_floor(-490.0, 70.0), 1.05, () => paint_plant(painter, clock))
-  painter.placed(painter.camera.on_floor(490.0, 70.0), 1.05, () => {
+  at_table(painter, () => {
     paint_table(painter)
-    painter.placed(point(0.0, table_height), 1.0, () => paint_telephone(painter, clock))
+    painter.placed(point(0.0, table_height), 1.0, () => paint_telephone(painter))
   })
+}
+
+// This is painted after the cat, since it passes in front.
+pub fn paint_phone_cord(painter: Painter, clock: F64) {
+  cord = coil(painter.camera, point(42.0, table_height + 6.0), 6.0 * (clock * 0.7).sin())
+  at_table(painter, () => painter.stroke(line(cord), bakelite * 0.9, 2.6))
+}
+
+fn at_table(painter: Painter, paint: fn()) {
+  painter.placed(painter.camera.on_floor(490.0, table_depth), 1.05, paint)
 }
 
 fn paint_plant(painter: Painter, clock: F64) {
@@ -55,7 +67,7 @@ fn paint_table(painter: Painter) {
   painter.fill(box(-72.0, table_height - 9.0, 72.0, table_height, radius: 4.0), walnut * 1.25)
 }
 
-fn paint_telephone(painter: Painter, clock: F64) {
+fn paint_telephone(painter: Painter) {
   for x in [-17.0, 17.0] {
     painter.fill(box(x - 4.0, 40.0, x + 4.0, 57.0, radius: 3.0), bakelite * 0.75)
   }
@@ -70,16 +82,19 @@ fn paint_telephone(painter: Painter, clock: F64) {
     at = dial + point(angle.cos(), angle.sin()) * 11.5
     painter.fill(oval(at, 2.6, 2.6), shadow, opacity: 0.6)
   }
-
-  painter.stroke(line(coil(point(42.0, 6.0), 6.0 * (clock * 0.7).sin())), bakelite * 0.9, 2.6)
 }
 
 // The curly cord, which comes toward the viewer and leaves by the bottom of the picture.
-fn coil(from: Point, sway: F64) -> List<Point> {
+fn coil(camera: Camera, from: Point, sway: F64) -> List<Point> {
+  // On a narrow canvas the eye goes much further, and would sweep the cord across the room.
+  slide = camera.eye().x.clamp(-225.0, 225.0)
   List.filled_by(420, index => {
     share = F64(index) / 420.0
     outward = (90.0 + sway) * share + 130.0 * share.powi(3) + 30.0 * share.sqrt()
-    middle = from + point(outward, -640.0 * share.powi(2))
+
+    // The nearer a part is, the more it slides as the eye moves.
+    nearness = magnification(table_depth + 800.0 * share) - magnification(table_depth)
+    middle = from + point(outward - slide * nearness, -640.0 * share.powi(2))
     turn = F64(index) * 0.8
     middle + point(turn.cos(), turn.sin()) * (2.0 + 14.0 * share)
   })

@@ -5,7 +5,7 @@ import ./air { paint_air, paint_vignette }
 import ./camera { Camera }
 import ./cat { cat_shadow, paint_cat }
 import ./color { white }
-import ./furniture { paint_furniture }
+import ./furniture { paint_furniture, paint_phone_cord }
 import ./interior
 import ./lighting { Lighting }
 import ./painter { Painter }
@@ -36,6 +36,7 @@ pub fn paint(pen: CanvasRenderingContext2D, camera: Camera, density: F64, room: 
   for cord in room.cords { paint_cord(tackle_painter, cord) }
   paint_furniture(painter, room.seconds())
   paint_cat(painter, room, stripes, lighting)
+  paint_phone_cord(painter, room.seconds())
   paint_air(painter, room.sun(), openings, lighting, room.seconds())
   paint_vignette(painter)
 }
