@@ -1,9 +1,9 @@
 // The room is measured in millimeters. On the window's wall, x runs right from the window's middle,
 // and y runs up from the bottom rail's lowest position. Depth runs from that wall into the room.
-import ../rules/blinds { last_station }
+import ../rules/blinds { last_station, slat_length }
 import ../rules/column { head_height, max_lift }
 
-pub const half_width = 270.0  // This is half the length of a slat.
+pub const half_width = F64(slat_length) / 2000.0
 pub const head_y = F64(head_height) / 1000.0
 pub const full_lift = F64(max_lift) / 1000.0
 pub const floor_y = -105.0

@@ -55,6 +55,25 @@ pub fn Column.jostled(rail: Lift, wishes: [Int]) -> Column {
   Column { rail, heights: List.filled_by(slat_count, slat => (high[slat] + low[slat]) / 2) }
 }
 
+// A column in which pencils hold some gaps open. Those above a slat take `props[slat]` of the room.
+// If there isn't that much, the lowest gaps are the ones that go short.
+pub fn Column.propped(rail: Lift, wishes: [Int], props: [Int]) -> Column {
+  require wishes.size == slat_count and props.size == slat_count and props[slat_count - 1] == 0
+  proved require every slat in 1..slat_count { props[slat - 1] >= props[slat] >= 0 }
+  claim result.rail == rail
+  claim if rail + props[0] <= max_lift {
+    every slat in 1..slat_count {
+      result.heights[slat] - result.heights[slat - 1] >= thickness + props[slat - 1] - props[slat]
+    }
+  }
+
+  // With the pencils' room cut out, and the rail raised to match, it's a column like any other.
+  cuts = props.map(prop => min(prop, max_lift - rail))
+  raised = List.filled_by(slat_count, slat => min(wishes[slat], head_height) + cuts[slat])
+  settled = Column.jostled(rail + cuts[0], raised).heights
+  Column { rail, heights: List.filled_by(slat_count, slat => settled[slat] - cuts[slat]) }
+}
+
 // Settles every collision by moving the upper slat.
 fn pushed_up(rail: Lift, wishes: [Int]) -> List<Int> {
   require wishes.size == slat_count
