@@ -1,8 +1,8 @@
-// Where a wedged pencil stands, and how much room it takes.
+// Where a wedged pencil stands, how much room it takes, and what pops it out.
 must not panic
 
 import ./blinds { between, last_station, slat_length, station_count }
-import ./column { Lift, max_lift, slat_count, thickness }
+import ./column { Column, Lift, gathered_count, max_lift, pitch, slat_count, thickness }
 
 pub const pencil_count = 3
 
@@ -54,11 +54,15 @@ pub fn Wedge.bulge(self, station: Int) -> Int {
 pub fn room_taken(wedges: Wedges, station: Int, above: Int = 0) -> Int {
   require 0 <= station < station_count
 
-  wedges.sum(entry => if entry is some(wedge) and wedge.gap > above { wedge.bulge(station) } else { 0 })
+  wedges.sum(entry => if entry is some(wedge) and wedge.gap > above {
+    wedge.bulge(station)
+  } else {
+    0
+  })
 }
 
 // Whether a pencil stands at this station, and the rails leave too little room there.
-pub fn is_cramped(wedges: Wedges, left: Lift, right: Lift, station: Int) -> Bool {
+fn is_cramped(wedges: Wedges, left: Lift, right: Lift, station: Int) -> Bool {
   require 0 <= station < station_count
 
   wedges.any(entry => entry is some(wedge) and wedge.stands_at(station))
@@ -67,4 +71,71 @@ pub fn is_cramped(wedges: Wedges, left: Lift, right: Lift, station: Int) -> Bool
 
 pub spec fn have_room(wedges: Wedges, left: Lift, right: Lift) -> Bool {
   every station in 0..station_count { not is_cramped(wedges, left, right, station) }
+}
+
+// Whether the pencil's slats, were they straight, would be less than half their usual distance
+// apart.
+pub fn Wedge.is_reached(self, left: Lift, right: Lift) -> Bool {
+  // The stack has to have lifted one end of the lower slat, and it always pops a pencil that it has
+  // gathered at both.
+  claim if result { gathered_count(max(left, right)) >= @gap }
+  claim if gathered_count(min(left, right)) > @gap { result }
+
+  (first, last) = (Column.on_ladder(left).heights, Column.on_ladder(right).heights)
+  (left_gap, right_gap) = (first[@gap] - first[@gap - 1], last[@gap] - last[@gap - 1])
+  weighted = left_gap * (slat_length / 2 - @x) + right_gap * (slat_length / 2 + @x)
+  2 * weighted < pitch * slat_length
+}
+
+pub fn Wedge.crowds(self, other: Wedge) -> Bool {
+  (@x - other.x).abs() < slat_length / 4 and (@gap - other.gap).abs() < 5
+}
+
+// Of two in one gap, the one on the left counts as the lower.
+fn Wedge.is_below(self, other: Wedge) -> Bool { (@gap, @x) < (other.gap, other.x) }
+
+// Whether the pencil is the lowest of those that compete for room that isn't there.
+fn Wedge.is_squeezed_out(self, wedges: Wedges, left: Lift, right: Lift) -> Bool {
+  rivals = keeping(wedges, other => not other.is_below(self))
+  any station in 0..station_count {
+    @bulge(station) > 0 and is_cramped(rivals, left, right, station)
+  }
+}
+
+pub fn keeping(wedges: Wedges, is_kept: fn(Wedge) -> Bool) -> Wedges {
+  [kept(wedges[0], is_kept), kept(wedges[1], is_kept), kept(wedges[2], is_kept)]
+}
+
+fn kept(entry: Wedge?, is_kept: fn(Wedge) -> Bool) -> Wedge? {
+  if is_kept(try entry) { entry } else { none }
+}
+
+// The stack hasn't reached any of the pencils, and the rails leave room for them all.
+pub spec fn can_stay(wedges: Wedges, left: Lift, right: Lift) -> Bool {
+  have_room(wedges, left, right) and every entry in wedges {
+    if entry is some(wedge) { not wedge.is_reached(left, right) }
+  }
+}
+
+// The pencils that stay wedged with the rail's ends at these heights.
+pub fn survivors(wedges: Wedges, left: Lift, right: Lift) -> Wedges {
+  claim can_stay(result, left, right)
+  claim every pencil in 0..pencil_count {
+    result[pencil] is none or result[pencil] == wedges[pencil]
+  }
+
+  // A pencil falls only if the stack has reached it, or if it and those above it lack room.
+  claim every pencil in 0..pencil_count {
+    if wedges[pencil] is some(wedge) and result[pencil] is none {
+      rivals =
+        keeping(wedges, other => other.gap >= wedge.gap and not other.is_reached(left, right))
+      wedge.is_reached(left, right) or not have_room(rivals, left, right)
+    }
+  }
+
+  // None falls without cause, and with both cords down there's never a cause.
+  claim if can_stay(wedges, left, right) or (left == 0 and right == 0) { result == wedges }
+
+  unreached = keeping(wedges, wedge => not wedge.is_reached(left, right))
+  keeping(unreached, wedge => not wedge.is_squeezed_out(unreached, left, right))
 }
