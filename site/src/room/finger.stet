@@ -78,6 +78,14 @@ pub fn Finger.step(edit self, slats: Slats) -> Touch {
   Touch { held: @held(slats), plucked }
 }
 
+// How many slats the finger would be above, once it had caught up with a new target.
+pub fn Finger.gap_at(self, target: Point, slats: Slats) -> Int {
+  var finger = Finger { ..self, target }
+  loop {
+    if finger.step(slats).plucked.is_empty() and finger.at == target { return finger.gap }
+  }
+}
+
 // Lets go of each slat that the finger has bent too far.
 fn Finger.slip_past(edit self, slats: Slats) -> List<Press> {
   var plucked = List<Press>()

@@ -7,6 +7,7 @@ pub type Noise =
   | clack(slat: Int)  // The rail has picked up this slat, or left it on its rung.
   | thud              // The rail has dropped to the bottom.
   | tick              // The wand's gear has turned a tooth.
+  | clatter           // A pencil has landed on the sill.
   | purr
 
 // What's heard as one end of the rail goes from one height to another in a single step.
@@ -50,6 +51,12 @@ pub fn Noise.tones(self) -> List<Tone> {
       Tone { hertz: 310.0, volume: 0.1, seconds: 0.07 },
     ]
     :tick => [Tone { hertz: 1500.0, volume: 0.04, seconds: 0.02 }]
+
+    // A pencil bounces on one end and then the other, ever more quickly and softly.
+    :clatter => List.filled_by(5, bounce => {
+      (hertz, fading) = (if bounce % 2 == 0 { 1150.0 } else { 1480.0 }, 0.7.powi(bounce))
+      Tone { hertz, volume: 0.14 * fading, seconds: 0.05, delay: 0.3 * (1.0 - fading) }
+    })
 
     // A purr is a train of soft thumps, which swells twice as the cat breathes.
     :purr => List.filled_by(52, thump => {

@@ -1,4 +1,6 @@
 // Everything that moves, and how one part drives the next.
+import ../rules/pencils { Pencil, Pencils }
+import ../rules/wedge { Wedge, pencil_count }
 import ./bands { Band }
 import ./cat { Cat, Mood, glance_seconds, has_glanced, is_unmoved }
 import ./cord { Cord, Side }
@@ -6,6 +8,7 @@ import ./day { Sun }
 import ./finger { Finger, tap }
 import ./geometry { Point, head_y, mix, point }
 import ./noise { Noise, rail_noises, wand_noises }
+import ./pencil { Stance, nearest_wedge, spot_between, stance_of }
 import ./pose { Figure }
 import ./slats { Press, Slats, step_seconds }
 import ./sunshine
@@ -30,6 +33,10 @@ pub type Room {
   pub readonly cat: Cat = Cat(first_patch),
   pub readonly figure: Figure = Figure {},
   pub readonly cords: [Cord; 2],
+  pub readonly pencils: Pencils = Pencils(),
+
+  // Where each pencil was last held or wedged, which is where a fall begins.
+  pencil_spots: [Point; pencil_count] = [Point {}; pencil_count],
 
   // The fingers that are among the slats, by the number of the pointer that moves each.
   pub readonly fingers: Map<Int, Finger> = Map(),
@@ -124,6 +131,43 @@ fn Room.peephole(self) -> Point {
   point(x, mix(@slats.straight_y(0, x), head_y, 0.5 + 0.1 * @nudges.y))
 }
 
+pub fn Room.stance(self, pencil: Pencil) -> Stance {
+  stance_of(pencil, @pencils.places[pencil], @pencil_spots[pencil])
+}
+
+// Returns false if the pencil isn't there to be taken.
+pub fn Room.pick_up_pencil(edit self, pencil: Pencil, at: Point) -> Bool {
+  if not @pencils.pick_up(pencil) { return false }
+  @carry_pencil(pencil, at)
+  true
+}
+
+pub fn Room.carry_pencil(edit self, pencil: Pencil, to: Point) { @pencil_spots[pencil] = to }
+
+pub fn Room.drop_pencil(edit self, pencil: Pencil, target: Wedge?) {
+  @pencils.drop(pencil, target, @slats.blinds.left().rail, @slats.blinds.right().rail)
+  @slats.make_way(@pencils.wedges())
+  @follow_pencils()
+}
+
+// Swaps the button's finger for a pencil, if there's one on the sill.
+pub fn Room.wedge_peephole(edit self) {
+  pencil = @pencils.places.find(:on_sill) else return
+  at = @peephole()
+  finger = @fingers.swap_remove(peeking_finger) else Finger(at, @slats)
+  @nudges = Point {}
+  _ = @pick_up_pencil(pencil, at)
+  @drop_pencil(pencil, nearest_wedge(finger.gap_at(at, @slats), at.x))
+}
+
+pub fn Room.unwedge(edit self) { @pencils.knock_out_all() }
+
+fn Room.follow_pencils(edit self) {
+  for pencil, entry in @pencils.wedges() {
+    if entry is some(wedge) { @pencil_spots[pencil] = spot_between(wedge, @slats) }
+  }
+}
+
 // The noises since this was last called.
 pub fn Room.take_noises(edit self) -> List<Noise> { replace(edit @noises, []) }
 
@@ -162,7 +206,7 @@ fn Room.step(edit self) {
   if @clock_pause > 0 { @clock_pause -= 1 } else { @hour = day.later(@hour, step_seconds) }
   @step_tackle()
   presses = @step_fingers()
-  @slats.step(@cord(:left).rail(), @cord(:right).rail(), presses)
+  @step_blinds(presses)
   @suspicion = mix(@suspicion, if @is_peeking() { 1.0 } else { 0.0 }, 1.5 * step_seconds)
   if (@steps_taken + 1) % steps_per_glance == 0 {
     @cat.glance(sunshine.measure(@sun(), @openings()))
@@ -182,6 +226,16 @@ fn Room.step_tackle(edit self) {
   before = @wand.top_twist()
   @wand.step()
   @noises.extend(wand_noises(before, @wand.top_twist()))
+}
+
+// The rail goes where the cords put it, and any pencil that's in its way pops out.
+fn Room.step_blinds(edit self, presses: [Press]) {
+  (left, right) = (@cord(:left).rail(), @cord(:right).rail())
+  landed = @pencils.step(left, right)
+  @slats.step(left, right, presses, wedges: @pencils.wedges())
+  @follow_pencils()
+  if landed > 0 { @cat.disturb() }
+  for _ in 0..landed { @noises.push(:clatter) }
 }
 
 fn Room.step_fingers(edit self) -> List<Press> {

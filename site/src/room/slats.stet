@@ -1,6 +1,8 @@
 // The spring in the slats. It only proposes where they go, and Blinds has the last word.
 import ../rules/blinds { Blinds, last_station, station_count }
 import ../rules/column { Lift, slat_count, thickness }
+import ../rules/wedge { Wedge, Wedges, no_wedges, pencil_length }
+import ./bands { edge_at }
 import ./geometry { half_width, microns, millimeters, mix, scatter, share_along, station_x }
 
 // The springs are stiff, so they'd blow up with a step much longer than this.
@@ -37,6 +39,10 @@ pub fn Slats.y(self, slat: Int, station: Int) -> F64 {
   millimeters(@blinds.columns[station].heights[slat])
 }
 
+pub fn Slats.y_at(self, slat: Int, x: F64) -> F64 {
+  edge_at(List.filled_by(station_count, station => @y(slat, station)), share_along(x))
+}
+
 // Where the slat would be at x if it weren't bent.
 pub fn Slats.straight_y(self, slat: Int, x: F64) -> F64 {
   mix(@y(slat, 0), @y(slat, last_station), share_along(x))
@@ -53,8 +59,21 @@ pub fn Slats.are_bent(self) -> Bool {
   }
 }
 
+// Parts the slats for a pencil that has just been wedged. Left to a step, that would fling them.
+pub fn Slats.make_way(edit self, wedges: Wedges) {
+  (left, right) = (@blinds.left().rail, @blinds.right().rail)
+  heights = @blinds.columns.map(column => copy column.heights)
+  @blinds = Blinds.arranged(left, right, heights, wedges: wedges)
+}
+
 // Moves on by one step, with the rail's ends at these heights.
-pub fn Slats.step(edit self, left: Lift, right: Lift, presses: [Press]) {
+pub fn Slats.step(
+  edit self,
+  left: Lift,
+  right: Lift,
+  presses: [Press],
+  wedges: Wedges = no_wedges,
+) {
   var speeds = List.filled_by(station_count, station => {
     List.filled_by(slat_count, slat => @next_speed(slat, station))
   })
@@ -66,7 +85,11 @@ pub fn Slats.step(edit self, left: Lift, right: Lift, presses: [Press]) {
   })
 
   for press in presses { @hold(press, edit wishes, edit speeds) }
-  @blinds = Blinds.arranged(left, right, wishes)
+  for entry in wedges {
+    if entry is some(wedge) { pinch(wedge, edit wishes, edit speeds) }
+  }
+
+  @blinds = Blinds.arranged(left, right, wishes, wedges: wedges)
   @rebound(wishes, edit speeds)
   @speeds = speeds
 }
@@ -100,6 +123,20 @@ fn Slats.hold(self, press: Press, edit wishes: List<List<Int>>, edit speeds: Lis
         speeds[station][slat] = 0.0
       }
     }
+  }
+}
+
+// Keeps a pencil's slats against its ends, so that the three of them move as one.
+fn pinch(wedge: Wedge, edit wishes: List<List<Int>>, edit speeds: List<List<F64>>) {
+  (under, over) = (wedge.gap - 1, wedge.gap)
+  for station in 1..last_station {
+    slack = wishes[station][over] - wishes[station][under] - pencil_length
+    if slack <= 0 or not wedge.stands_at(station) { continue }
+    wishes[station][under] += slack / 2
+    wishes[station][over] -= slack - slack / 2
+    speed = (speeds[station][under] + speeds[station][over]) / 2.0
+    speeds[station][under] = speed
+    speeds[station][over] = speed
   }
 }
 
