@@ -79,9 +79,25 @@ small { color: var(--dim-cream); font-size: 0.8rem; font-variant-numeric: tabula
 .buttons button:hover { background: #ffffff28 }
 .buttons button[aria-pressed="true"] { background: var(--sun); color: var(--night) }
 
+.pencils { display: flex; flex-basis: 100%; gap: 0.4rem; align-items: center }
+.pencils small { flex: 0 1 8.4rem; line-height: 1.1; text-align: end }
+
 /* This lies over the room, so that the buttons don't move as it comes and goes. */
 #peek-hint { display: none; position: absolute; bottom: 100%; padding: 0.2rem 1rem; background: var(--night) }
 .buttons:has([aria-pressed="true"]:focus-visible) + #peek-hint { display: block }
+
+/* On a short phone, everything closes up so that it all still fits. */
+@media (max-height: 42rem) and (max-width: 33.99rem) {
+  header { padding-block: 0.3rem }
+  .tries { margin-top: 0.1rem }
+  .controls { gap: 0.3rem; padding-block: 0.35rem }
+  .sliders { row-gap: 0 }
+}
+
+@media (max-height: 37rem) and (max-width: 33.99rem) {
+  .buttons, .pencils { gap: 0.25rem }
+  .buttons button { min-height: 2.25rem; padding-inline: 0.3rem }
+}
 
 /* On a small screen that's on its side, both go beside the room, if that leaves it wide enough.
    These limits are in rem, since the controls grow with the reader's font. */
@@ -89,7 +105,7 @@ small { color: var(--dim-cream); font-size: 0.8rem; font-variant-numeric: tabula
   main { grid-template: "stage header" auto "stage controls" minmax(0, 1fr) / minmax(0, 1fr) 19rem }
   header { padding-top: 1rem }
   .controls { align-content: start; overflow-y: auto }
-  .buttons button { flex-basis: 30% }
+  .buttons > button { flex-basis: 30% }
   #peek-hint { position: static; padding: 0; background: none }
 }
 

@@ -36,6 +36,7 @@ pub view Controls() {
       <button role="switch" aria-label="Sound" aria-checked={sound.is_on} on.click={sound.toggle()}>
         <Icon name={if sound.is_on { icons.volume_2 } else { icons.volume_x }}/>
       </button>
+      <PencilControls/>
     </div>
     <small id="peek-hint">"The arrow keys move the peephole."</small>
   </section>
@@ -64,6 +65,16 @@ fn steer_peephole(event: KeyEvent) {
 
   event.prevent_default()
   stage.nudge_peephole(direction)
+}
+
+view PencilControls() {
+  live count = stage.room.pencils.wedged_count()
+
+  <div class="pencils">
+    <button on.click={stage.wedge_peephole()}>"Wedge"</button>
+    <button on.click={stage.unwedge()}>"Unwedge"</button>
+    <small role="status">"{@count.with_noun("pencil", "pencils")} wedged"</small>
+  </div>
 }
 
 view CatNews() {

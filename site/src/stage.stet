@@ -35,6 +35,8 @@ pub fn set_hour(hour: F64) { @room.set_hour(hour) }
 pub fn strum() { @room.strum() }
 pub fn toggle_peephole() { @room.toggle_peephole() }
 pub fn nudge_peephole(direction: Point) { @room.nudge_peephole(direction) }
+pub fn wedge_peephole() { @room.wedge_peephole() }
+pub fn unwedge() { @room.unwedge() }
 pub fn stroke_cat() { @room.stroke_cat() }
 
 pub fn let_down() {

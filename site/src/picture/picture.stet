@@ -9,6 +9,7 @@ import ./furniture { paint_furniture, paint_phone_cord }
 import ./interior
 import ./lighting { Lighting }
 import ./painter { Painter }
+import ./pencil { paint_pencils }
 import ./street { paint_street }
 import ./sunlight { paint_floor_light, stripes_of }
 import ./tackle { paint_cord, paint_wand }
@@ -32,11 +33,14 @@ pub fn paint(pen: CanvasRenderingContext2D, camera: Camera, density: F64, room: 
 
   // These are kept bright enough to find in the dark.
   tackle_painter = painter.under(lighting.ambient.mixed(white, 0.55))
+  pencil_painter = painter.under(lighting.ambient.mixed(white, 0.75))
+  paint_pencils(pencil_painter, room, place => place is :on_sill | :wedged(_))
   paint_wand(tackle_painter, room.wand)
   for cord in room.cords { paint_cord(tackle_painter, cord) }
   paint_furniture(painter, room.seconds())
   paint_cat(painter, room, stripes, lighting)
   paint_phone_cord(painter, room.seconds())
+  paint_pencils(pencil_painter, room, place => place is :in_hand | :falling(_))
   paint_air(painter, room.sun(), openings, lighting, room.seconds())
   paint_vignette(painter)
 }
