@@ -1,7 +1,8 @@
 import test_tabs
 import test_tabs { wait }
 import ./helpers {
-  canvas, color, is_cat, is_shivering, is_slat, is_sunlit, open_room, point_at, press_at,
+  canvas, color, is_cat, is_shivering, is_slat, is_sunlit, open_level_room, open_room, pencil_at,
+  point_at, press_at, sill, wedged_news,
 }
 
 with test_tabs
@@ -126,4 +127,49 @@ test "a cord is let go when the window loses the focus, and the right button gra
   point_at(tab, -214.0, 245.0)
   tab.right_click(canvas)
   expect tab.value("Twist") == "25"
+}
+
+test "a pencil is dragged in from the sill and tapped out again, which leaves the floor dark" {
+  set_time_limit(120s)
+  tab = open_level_room(100)
+  press_at(tab, 0.0, -9.0)
+  point_at(tab, 0.0, 120.0)
+  wait(500ms)
+  expect pencil_at(tab, 0.0, 120.0) == "yellow" and sill(tab) == ["red", "", "blue"]
+  point_at(tab, 0.0, 218.5)
+  tab.pointer_up()
+  wait(1s)
+  expect pencil_at(tab, 0.0, 218.5) == "yellow" and wedged_news(tab) == "1 pencil wedged"
+  expect is_sunlit(tab, -40.0, 307.0)
+  press_at(tab, 0.0, 218.5)
+  tab.pointer_up()
+  wait(2s)
+  expect sill(tab) == ["red", "yellow", "blue"] and wedged_news(tab) == "0 pencils wedged"
+  expect not is_sunlit(tab, -40.0, 307.0)
+}
+
+test "a pencil slides in from the slats' end, and falls from the cat or if the window is left" {
+  set_time_limit(120s)
+  tab = open_level_room(100)
+  press_at(tab, 170.0, -9.0)
+  point_at(tab, 216.0, 313.5)
+  tab.pointer_up()
+  wait(300ms)
+  expect pencil_at(tab, 180.0, 313.5) == "blue" and pencil_at(tab, 216.0, 313.5) == ""
+
+  press_at(tab, 180.0, 313.5)
+  for x in [70.0, 85.0] { point_at(tab, x, -190.0) }
+  wait(100ms)
+  tab.pointer_up()
+  wait(1s)
+  expect sill(tab) == ["red", "yellow", "blue"]
+  expect tab.is_visible("The cat is keeping an eye on you.")
+
+  press_at(tab, -170.0, -9.0)
+  point_at(tab, 0.0, 218.5)
+  tab.hide()
+  tab.show()
+  tab.pointer_up()
+  wait(1s)
+  expect sill(tab) == ["red", "yellow", "blue"] and wedged_news(tab) == "0 pencils wedged"
 }

@@ -58,10 +58,10 @@ pub view Stage() {
 }
 
 table cursor_over(target: Target) -> Literal {
-  :cord(_) => "grab"
-  :wand    => "ew-resize"
-  :slats   => "pointer"
-  :nothing => "default"
+  :cord(_) or :pencil(_) => "grab"
+  :wand                  => "ew-resize"
+  :slats                 => "pointer"
+  :nothing               => "default"
 }
 
 fn camera_for(width: F64, height: F64) -> Camera {
@@ -72,10 +72,11 @@ fn place_of(event: PointerEvent) -> Point {
   camera_for(event.width, event.height).point_under(event.x, event.y)
 }
 
+fn zoom_of(event: PointerEvent) -> F64 { camera_for(event.width, event.height).zoom() }
+
 fn press_pointer(event: PointerEvent) {
   if event.button != 0 { return }
-  zoom = camera_for(event.width, event.height).zoom()
-  @hands.press(edit @room, event.id, place_of(event), zoom: zoom)
+  @hands.press(edit @room, event.id, place_of(event), zoom: zoom_of(event))
   if is_over_cat(event) { @room.stroke_cat() }
 }
 
@@ -85,12 +86,14 @@ fn move_pointer(event: PointerEvent) {
   @cursor = if is_over_cat(event) {
     "pointer"
   } else {
-    cursor_over(target_at(@room, place_of(event)))
+    cursor_over(target_at(@room, place_of(event), zoom_of(event)))
   }
 }
 
+// A hand that has a pencil in it doesn't touch the cat.
 fn is_over_cat(event: PointerEvent) -> Bool {
-  is_on_cat(camera_for(event.width, event.height), @room, place_of(event))
+  not @hands.is_carrying(event.id)
+    and is_on_cat(camera_for(event.width, event.height), @room, place_of(event))
 }
 
 // A button that's let go in another window is never reported.

@@ -1,6 +1,6 @@
 // These read back what no control reports: parts of the picture, and the pace of the frame loop.
 import test_tabs { BrowserTab, css, wait }
-import ./helpers { canvas, color, is_sunlit, open_room, point_at, press_at }
+import ./helpers { canvas, color, is_sunlit, open_room, paint_of, point_at, press_at, wedged_news }
 import ./room/geometry { point }
 
 with test_tabs
@@ -190,4 +190,31 @@ test "on any screen, a finger that strays by 5 pixels has kept still, and by 10 
   expect not ["0", "100"].has(tab.value("Twist"))
 
   expect not opens_peephole(tab, 10.0) and opens_peephole(tab, 5.0)
+}
+
+test "on the smallest phone, each pencil is seen and picked up by a clumsy touch, and nothing else is" {
+  set_time_limit(120s)
+  tab = open_room(has_touch_screen: true)
+  tab.resize(320, 568)
+  for cord in ["Left cord", "Right cord"] { tab.type(cord, "0") }
+  wait(1s)
+  expect not tab.bounding_box(canvas).overlaps(tab.bounding_box(css(".controls")))
+  touches = [
+    ("red", -170.0, point(-14.0, -12.0)), ("yellow", 0.0, point(0.0, 14.0)),
+    ("blue", 170.0, point(20.0, -12.0)),
+  ]
+  for (paint, x, miss) in touches {
+    (start, end) = (pixel_of(tab, point(x, -9.0)), pixel_of(tab, point(x, 313.5)))
+    expect [-4.0, 4.0].all(step => paint_of(tab.color_at(canvas, start.x + step, start.y)) == paint)
+    tab.finger_down(canvas, start.x + miss.x, start.y + miss.y)
+    tab.finger_move(canvas, end.x, end.y)
+    wait(100ms)
+    tab.finger_up()
+    wait(100ms)
+    expect paint_of(tab.color_at(canvas, end.x, end.y)) == paint
+  }
+
+  // A pluck would have woken the cat.
+  expect wedged_news(tab) == "3 pencils wedged" and tab.is_visible("The cat is dozing.")
+  expect ["Left cord", "Right cord", "Twist"].map(slider => tab.value(slider)) == ["0", "0", "25"]
 }

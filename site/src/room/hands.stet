@@ -1,26 +1,56 @@
 // Turns what pointers do into what happens in the room. Each pointer has hold of one thing.
+import ../rules/pencils { Pencil }
 import ./cord { Side }
 import ./finger { is_on_slats }
 import ./geometry { Point }
+import ./pencil { half_length, wedge_under }
 import ./room { Room }
-import ./wand { is_on_wand }
+import ./wand { is_on_wand, wand_top }
 
 // A pointer that has gone fewer pixels than this has only tapped.
 const tap_pixels = 8.0
 
-// A press on nothing in particular is still a finger, since it may be dragged onto the slats.
-pub type Target = cord(Side) | wand | slats | nothing
+// A pencil can be grabbed from this many pixels away, or this many millimeters if that's further.
+const reach_pixels = 16.0
+const least_reach = 12.0
 
-pub fn target_at(room: Room, at: Point) -> Target {
+// A press on nothing in particular is still a finger, since it may be dragged onto the slats.
+pub type Target = cord(Side) | wand | pencil(Pencil) | slats | nothing
+
+pub fn target_at(room: Room, at: Point, zoom: F64) -> Target {
   if room.cords.first_where(cord => cord.is_under(at)) is some(cord) { return :cord(cord.side) }
+  if pencil_under(room, at, zoom) is some(pencil) {
+    is_nearer = (at.x - room.stance(pencil).middle.x).abs() < (at.x - wand_top.x).abs()
+    if is_nearer or not is_on_wand(at) { return :pencil(pencil) }
+  }
+
   if is_on_wand(at) { return :wand }
   if is_on_slats(at, room.slats) { :slats } else { :nothing }
+}
+
+// There's no reach beyond the ends of a wedged pencil, since other gaps are there to be pressed.
+fn pencil_under(room: Room, at: Point, zoom: F64) -> Pencil? {
+  reach = max(reach_pixels / zoom, least_reach)
+  var near = List<Pencil>()
+  for pencil, place in room.pencils.places {
+    (across, up) = match place {
+      :on_sill => (half_length + reach, reach)
+      :wedged(_) => (reach, half_length)
+      :in_hand | :falling(_) => continue
+    }
+
+    offset = at - room.stance(pencil).middle
+    if offset.x.abs() <= across and offset.y.abs() <= up { near.push(pencil) }
+  }
+
+  near.min_by(pencil => (at - room.stance(pencil).middle).length())
 }
 
 type Grip =
   | finger
   | cord(side: Side, offset: Point)  // The tassel stays `offset` from the pointer.
   | wand(last: Point, slack: F64)    // It's still a tap until the pointer has gone `slack` further.
+  | pencil(pencil: Pencil, last: Point, slack: F64)
 
 pub type Hands { grips: Map<Int, Grip> = Map() }
 
@@ -29,12 +59,15 @@ pub fn Hands.new() -> Hands { Hands {} }
 // `zoom` is how many pixels a millimeter takes up, since a finger is no steadier on a small screen.
 pub fn Hands.press(edit self, edit room: Room, id: Int, at: Point, zoom: F64 = 1.0) {
   @release(edit room, id)
-  match target_at(room, at) {
+  match target_at(room, at, zoom) {
     :cord(side) => {
       if @grips.any((_, grip) => grip is :cord(held, _) and held == side) { return }
       @grips[id] = :cord(side, room.cord(side).tassel() - at)
     }
     :wand => @grips[id] = :wand(at, tap_pixels / zoom)
+    :pencil(pencil) => if room.pick_up_pencil(pencil, at) {
+      @grips[id] = :pencil(pencil, at, tap_pixels / zoom)
+    }
     :slats | :nothing => {
       room.put_finger(id, at, zoom: zoom)
       @grips[id] = :finger
@@ -51,12 +84,21 @@ pub fn Hands.drag(edit self, edit room: Room, id: Int, to: Point) {
       room.wand.roll(to - last)
       @grips[id] = :wand(to, slack - (to - last).length())
     }
+    :pencil(pencil, last, slack) => {
+      room.carry_pencil(pencil, to)
+      @grips[id] = :pencil(pencil, to, slack - (to - last).length())
+    }
   }
 }
 
-// The pointer was lifted on purpose, which may complete a tap.
+// The pointer was lifted on purpose, which may complete a tap or wedge a pencil.
 pub fn Hands.lift(edit self, edit room: Room, id: Int) {
   if @grips.get(id) is some(:wand(_, slack)) and slack > 0.0 { room.wand.flip() }
+  if @grips.get(id) is some(:pencil(pencil, at, slack)) and slack <= 0.0 {
+    room.drop_pencil(pencil, wedge_under(at, room.slats))
+    _ = @grips.swap_remove(id)
+  }
+
   @release(edit room, id)
 }
 
@@ -66,6 +108,7 @@ pub fn Hands.release(edit self, edit room: Room, id: Int) {
     :finger => room.lift_finger(id)
     :cord(side, _) => room.let_go_of_cord(side)
     :wand(_, _) => {}
+    :pencil(pencil, _, _) => room.drop_pencil(pencil, none)
   }
 }
 
@@ -77,3 +120,5 @@ pub fn Hands.release_all(edit self, edit room: Room) {
 pub fn Hands.is_holding(self) -> Bool { not @grips.is_empty() }
 
 pub fn Hands.is_pulling(self) -> Bool { @grips.any((_, grip) => grip is not :finger) }
+
+pub fn Hands.is_carrying(self, id: Int) -> Bool { @grips.get(id) is some(:pencil(_, _, _)) }

@@ -1,7 +1,9 @@
 import ../rules/blinds { last_station, station_count }
 import ../rules/column { slat_count }
+import ../rules/pencils { just_fallen }
 import ./bands { slat_band }
 import ./geometry { point }
+import ./pencil { dark_room, sill_spot, wedged }
 
 test "each cord lifts its own end of the rail, even with both held at once" {
   var room = Room(), hands = Hands()
@@ -51,6 +53,53 @@ test "a tap on the wand flips the slats, but a drag or an interrupted tap doesn'
     hands.lift(edit room, 1)
     expect room.wand.twist == expected
   }
+}
+
+fn carry(edit room: Room, edit hands: Hands, from: Point, to: Point) {
+  hands.press(edit room, 1, from)
+  for tenth in 1..=10 {
+    hands.drag(edit room, 1, from + (to - from) * (F64(tenth) / 10.0))
+    room.advance(0.05)
+  }
+
+  hands.lift(edit room, 1)
+}
+
+test "a pencil is carried without plucking anything, moved by a drag and knocked out by a tap" {
+  var room = dark_room(), hands = Hands()
+  carry(edit room, edit hands, sill_spot(2), point(0.0, 218.5))
+  room.advance(1.0)
+  expect wedged(room) == [none, none, (11, 0)]
+  carry(edit room, edit hands, point(0.0, 240.0), point(-100.0, 313.5))
+  room.advance(1.0)
+  expect wedged(room) == [none, none, (16, -100)] and room.take_noises().is_empty()
+  carry(edit room, edit hands, point(-100.0, 313.5), point(-100.0, 318.5))
+  expect room.pencils.places[2] == just_fallen and room.take_noises().is_empty()
+}
+
+test "a second hand can't take a pencil from the first, but can carry another" {
+  var room = dark_room(), hands = Hands()
+  for id in [1, 2] { hands.press(edit room, id, sill_spot(0)) }
+  hands.press(edit room, 3, sill_spot(1))
+  hands.drag(edit room, 1, point(-100.0, 218.5))
+  hands.drag(edit room, 2, point(-300.0, -50.0))
+  hands.drag(edit room, 3, point(100.0, 218.5))
+  hands.lift(edit room, 2)
+  expect room.pencils.places == [:in_hand, :in_hand, :on_sill]
+  expect room.stance(0).middle == point(-100.0, 218.5)
+  hands.lift(edit room, 1)
+  hands.release(edit room, 3)
+  expect wedged(room)[0] == (11, -100) and room.pencils.places[1] == just_fallen
+}
+
+test "on any screen, a press just beyond a wedged pencil's end, or on the wand, leaves it be" {
+  zoom = each(0.3, 1.0, 2.0)
+  var room = dark_room(), hands = Hands()
+  carry(edit room, edit hands, sill_spot(0), point(-260.0, 218.5))
+  room.advance(2.0)
+  expect [180.5, 256.5].all(y => target_at(room, point(-180.0, y), zoom) == :slats)
+  expect [-190.0, -180.0, -170.0].all(x => target_at(room, point(x, 240.0), zoom) == :pencil(0))
+  expect [-222.0, -206.0].all(x => target_at(room, point(x, 240.0), zoom) == :wand)
 }
 
 // A place that's at most a little way off the window, in steps of two centimeters.
