@@ -76,7 +76,7 @@ test "a narrow screen turns toward the cat" {
 
 // Uses every control and gesture in 1.2 seconds, and leaves the rail where it was.
 fn fiddle(tab: BrowserTab) {
-  for button in ["Strum", "Peek", "Sound", "Let down"] { tab.click(button) }
+  for button in ["Strum", "Wedge", "Unwedge", "Peek", "Sound", "Let down"] { tab.click(button) }
   for cord in ["Left cord", "Right cord"] { tab.type(cord, "40") }
   tab.type("Twist", "100")
   tab.type("Time", "52")
@@ -130,7 +130,7 @@ test "no button or slider swaps the room for another" {
   set_time_limit(120s)
   tab = open_room()
   controls = tab.count(css("button, input"))
-  expect controls >= 9
+  expect controls >= 11
 
   // Each is used twice, since one may put back what a later one has kept.
   for _ in 0..2 * (controls + 1) {

@@ -15,7 +15,7 @@ test "waiting or tapping ticks nothing off, and a phone shows just the next thin
     wait(200ms)
   }
 
-  expect ticked(tab).is_empty() and tab.texts(css(".tries li")).size == 7
+  expect ticked(tab).is_empty() and tab.texts(css(".tries li")).size == 8
   tab.resize(390, 760)
   expect tab.texts(css(".tries li")) == ["Run a finger down the slats"]
   tab.click("Strum")
@@ -34,22 +34,29 @@ test "doing what the list says ticks off each thing in turn" {
   tab.pointer_up()
   expect ticked(tab) == ["Run", "Press"]
 
+  press_at(tab, 0.0, -9.0)
+  point_at(tab, 0.0, 300.0)
+  tab.pointer_up()
+  wait(100ms)
+  expect ticked(tab) == ["Run", "Press", "Prop"]
+  tab.click("Unwedge")
+
   press_at(tab, 285.0, 365.0)
   point_at(tab, 285.0, 100.0)
   tab.pointer_up()
   wait(200ms)
-  expect ticked(tab) == ["Run", "Press", "Pull"]
+  expect ticked(tab) == ["Run", "Press", "Prop", "Pull"]
   press_at(tab, -214.0, 245.0)
   tab.pointer_up()
   wait(8s)
-  expect ticked(tab) == ["Run", "Press", "Pull", "Tap", "Give"]
+  expect ticked(tab) == ["Run", "Press", "Prop", "Pull", "Tap", "Give"]
 
   tab.type("Time", "52")
   tab.click("Let down")
   press_at(tab, 0.0, 237.0)
   wait(8s)
   tab.pointer_up()
-  expect ticked(tab) == ["Run", "Press", "Pull", "Tap", "Give", "Lure"]
+  expect ticked(tab) == ["Run", "Press", "Prop", "Pull", "Tap", "Give", "Lure"]
   expect not tab.is_visible("“Sorry, what was that last bit?”")
 
   // The peephole's light landed straight ahead, 320 from the wall.
@@ -97,7 +104,10 @@ test "a cat that's off to the light under the rail hasn't been lured to a peepho
 test "everything on the list can be done with the keyboard alone" {
   set_time_limit(120s)
   tab = open_room()
-  for button in ["Strum", "Peek"] { tab.press_in(button, "enter") }
+  (width, height) = each((1500, 890), (320, 568))
+  tab.resize(width, height)
+  for button in ["Wedge", "Strum", "Peek"] { tab.press_in(button, "enter") }
+  wait(100ms)
   for slider in ["Left cord", "Right cord", "Twist"] {
     tab.press_in(slider, "end")
     wait(800ms)
@@ -151,4 +161,15 @@ test "if the peephole outlasts the stretch, the cat is lured, and walks the whol
   wait(2s)
   expect is_cat(tab, -131.0, 320.0) and not is_cat(tab, -30.0, 320.0)
   expect if is_left_open { gauge(tab) > 30 } else { gauge(tab) == 0 }
+}
+
+test "a pencil that takes Peek's place lures the cat, and isn't a press and hold" {
+  set_time_limit(120s)
+  tab = open_level_room(100)
+  tab.press_in("Peek", "enter")
+  for _ in 0..3 { tab.press("left") }
+  tab.press_in("Wedge", "enter")
+  expect becomes_true(4s, () => tab.is_visible("The cat is off to a better patch."))
+  wait(2s)
+  expect is_cat(tab, -131.0, 320.0) and gauge(tab) > 30 and ticked(tab) == ["Prop", "Tap", "Lure"]
 }

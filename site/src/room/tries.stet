@@ -7,6 +7,7 @@ import ./sunshine
 pub table Try | words: Str {
   strum       | "Run a finger down the slats"
   peek        | "Press and hold to bend a peephole"
+  prop        | "Prop a peephole open with a pencil"
   haul        | "Pull a cord to haul them up crooked"
   twist       | "Tap or drag the wand to shut them"
   melt        | "Give the cat the whole sun"
@@ -35,6 +36,7 @@ fn is_happening(thing: Try, room: Room) -> Bool {
   match thing {
     :strum => room.longest_strum >= least_strum
     :peek => room.is_peeking() and room.slats.are_bent()
+    :prop => room.pencils.wedged_count() > 0
     :haul => (room.cord(:left).pull - room.cord(:right).pull).abs() >= 0.3
     :twist => room.wand.twist >= 0.9
     :melt => room.mood() == :basking
@@ -45,8 +47,12 @@ fn is_happening(thing: Try, room: Room) -> Bool {
 
 // The cat is crossing a dark room, to a patch that owes most of its sun to the bend in the slats.
 fn is_lured(room: Room) -> Bool {
-  if not room.is_peeking() or room.mood() != :walking { return false }
+  has_pencils = room.pencils.wedged_count() > 0
+  if not (room.is_peeking() or has_pencils) or room.mood() != :walking { return false }
   straight = Blinds.straight(room.cord(:left).rail(), room.cord(:right).rail())
-  unbent = sunshine.measure(room.sun(), openings(straight, room.wand.twists))
-  openness(room.openings()) < 0.1 and room.cat.sunshine > 2 * unbent[room.cat.choice.patch]
+  unbent = openings(straight, room.wand.twists)
+
+  // A few pencils let in a lot of light between them, which mustn't count against the dark.
+  is_dark = openness(if has_pencils { unbent } else { room.openings() }) < 0.1
+  is_dark and room.cat.sunshine > 2 * sunshine.measure(room.sun(), unbent)[room.cat.choice.patch]
 }

@@ -1,6 +1,7 @@
 import ../rules/blinds { station_count }
 import ../rules/column { slat_count }
 import ./geometry { Point, point }
+import ./pencil { dark_room, nearest_wedge }
 
 // Lets time pass a frame at a time, as the page does.
 fn play(edit room: Room, edit tries: Tries, frames: Int) {
@@ -108,4 +109,37 @@ test "a lure is ticked off when the cat sets off for the peephole's light, and n
   goal = sunshine.spot_of(room.cat.choice.patch)
   if (light.depth - goal.depth).abs() > 100.0 { expect not tries.is_done(:lure) }
   if percent_up == 0 or goal.depth > 200.0 { expect tries.is_done(:lure) }
+}
+
+test "one pencil or three lure the cat, and aren't a press and hold" {
+  wedges = [nearest_wedge(11, -135.0), nearest_wedge(17, 0.0), nearest_wedge(4, 100.0)]
+  var room = dark_room(), tries = Tries()
+  for pencil in 0..each(1, 3) {
+    expect room.pick_up_pencil(pencil, Point {})
+    room.drop_pencil(pencil, wedges[pencil])
+  }
+
+  play(edit room, edit tries, 30)
+  expect Try.all.filter(thing => tries.is_done(thing)) == [:prop, :twist]
+  play(edit room, edit tries, 10)
+  expect Try.all.filter(thing => tries.is_done(thing)) == [:prop, :twist, :lure]
+}
+
+test "a pencil that's only carried, or falls at once, isn't ticked off" {
+  var room = dark_room(), tries = Tries()
+  expect room.pick_up_pencil(0, point(0.0, 218.5))
+  haul(edit room, 4, 4)
+  play(edit room, edit tries, 10)
+  room.wedge_peephole()
+  play(edit room, edit tries, 10)
+  expect not tries.is_done(:prop)
+}
+
+test "a cat that's off to the light under the rail hasn't been lured by a pencil" {
+  var room = dark_room(), tries = Tries()
+  haul(edit room, 1, 0)
+  expect room.pick_up_pencil(0, Point {})
+  room.drop_pencil(0, nearest_wedge(21, 180.0))
+  play(edit room, edit tries, 40)
+  expect room.mood() == :walking and room.cat.spot().x < 66.0 and not tries.is_done(:lure)
 }
