@@ -3,7 +3,7 @@ import ../rules/column { slat_count }
 import ../rules/pencils { just_fallen }
 import ./bands { slat_band }
 import ./geometry { point }
-import ./pencil { dark_room, sill_spot, wedged }
+import ./pencil { dark_room, expect_between_its_slats, sill_spot, wedged }
 
 test "each cord lifts its own end of the rail, even with both held at once" {
   var room = Room(), hands = Hands()
@@ -154,4 +154,52 @@ test "whatever two hands do, the slats are drawn in order and then spring straig
   room.advance(3.5)
   expect room.fingers.is_empty()
   expect every slat in 0..slat_count { room.slats.bend(slat, last_station / 2).abs() < 1.0 }
+}
+
+type Play =
+  | fiddle(Fiddle)
+  | seize(is_left_hand: Bool, pencil: Pencil)
+  | carry(pencil: Pencil, to: Place)
+  | strum
+  | peek
+  | wedge
+  | unwedge
+
+type Plays = List<Play> where it.size <= 16
+
+test "whatever two hands and the buttons do, each pencil is in one hand or between its own slats" (
+  plays: Plays,
+) {
+  set_time_limit(120s)
+  var room = Room(), hands = Hands()
+  for play in plays {
+    match play {
+      :fiddle(what) => fiddle(edit room, edit hands, what)
+      :seize(hand, pencil) => hands.press(edit room, Int(hand), room.stance(pencil).middle)
+      :carry(pencil, to) => {
+        hands.press(edit room, 2, room.stance(pencil).middle)
+        hands.drag(edit room, 2, to.point())
+        hands.lift(edit room, 2)
+      }
+      :strum => room.strum()
+      :peek => room.toggle_peephole()
+      :wedge => room.wedge_peephole()
+      :unwedge => room.unwedge()
+    }
+
+    for _ in 0..15 {
+      room.advance(0.004)
+      expect_between_its_slats(room)
+    }
+
+    expect_drawn_in_order(room)
+    for pencil, place in room.pencils.places {
+      carriers = hands.grips.count((_, grip) => grip is :pencil(held, _, _) and held == pencil)
+      expect carriers == Int(place == :in_hand)
+    }
+  }
+
+  hands.release_all(edit room)
+  room.advance(0.8)
+  expect not room.pencils.places.has(:in_hand)
 }

@@ -209,3 +209,34 @@ test "a pencil tumbles to its own place within a second, where it clatters and w
   expect room.stance(pencil).middle == sill_spot(pencil)
     and (last.middle - sill_spot(pencil)).length() < 6.0
 }
+
+// A tremor would make the light flicker, and the cat would never trust it.
+test "slats that are propped open come to rest, however the pencils are crowded or the rail hauled" {
+  (places, left, right) = each(
+    ([(11, 0.0), (11, -135.0), (11, 135.0)], 0.0, 0.4),
+    ([(11, 10.0), (12, -125.0), (10, 145.0)], 0.3, 0.0),
+    ([(21, 0.0), (16, 30.0), (11, 0.0)], 0.45, 0.45),
+    ([(21, -180.0), (1, 180.0), (20, 7.0)], 0.8, 0.0),
+  )
+
+  var room = dark_room()
+  for pencil, (gap, x) in places {
+    expect room.pick_up_pencil(pencil, Point {})
+    room.drop_pencil(pencil, nearest_wedge(gap, x))
+  }
+
+  room.pull_cord(:left, left)
+  room.pull_cord(:right, right)
+  room.advance(4.0)
+  expect room.pencils.wedged_count() >= 2
+  before = copy room
+  for _ in 0..25 {
+    room.advance(0.004)
+    expect_between_its_slats(room)
+    expect every slat in 0..slat_count {
+      every station in 0..25 {
+        room.slats.y(slat, station).is_near(before.slats.y(slat, station), 0.2)
+      }
+    }
+  }
+}
