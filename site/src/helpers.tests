@@ -72,10 +72,15 @@ pub fn is_cat(tab: BrowserTab, x: F64, depth: F64) -> Bool {
 pub fn pencil_at(tab: BrowserTab, x: F64, y: F64) -> Text { paint_of(color(tab, x, y)) }
 
 pub fn paint_of(found: TestColor) -> Text {
-  if found.r > found.b + 100 { return if found.g > 150 { "yellow" } else { "red" } }
+  if found.r > found.b + 100 {
+    return if found.g > 150 { "yellow" } else { "red" }
+  }
+
   if found.b > found.r + 120 and found.r < 90 { "blue" } else { "" }
 }
 
-pub fn sill(tab: BrowserTab) -> List<Text> { [-170.0, 0.0, 170.0].map(x => pencil_at(tab, x, -9.0)) }
+pub fn sill(tab: BrowserTab) -> List<Text> {
+  [-170.0, 0.0, 170.0].map(x => pencil_at(tab, x, -9.0))
+}
 
 pub fn wedged_news(tab: BrowserTab) -> Text { tab.texts(css(".pencils [role=status]")).join("") }

@@ -1,6 +1,7 @@
 // Everything that moves, and how one part drives the next.
-import ../rules/pencils { Pencil, Pencils }
-import ../rules/wedge { Wedge, pencil_count }
+import ../rules/blinds { are_clear_of }
+import ../rules/pencils { Pencil, Pencils, has_stepped }
+import ../rules/wedge { Wedge, can_stay, pencil_count }
 import ./bands { Band }
 import ./cat { Cat, Mood, glance_seconds, has_glanced, is_unmoved }
 import ./cord { Cord, Side }
@@ -65,6 +66,21 @@ pub type Room {
       and @steps_taken == old @steps_taken
       and identical(@spare_seconds, old @spare_seconds)
   }
+
+  // No slat passes through a wedged pencil, and none is left where it should have popped out.
+  claim are_clear_of(@slats.blinds, @pencils.wedges())
+  claim can_stay(@pencils.wedges(), @slats.blinds.left().rail, @slats.blinds.right().rail)
+
+  // Only time, a hand and the two buttons move a pencil. A strum, a twist or a peephole never does.
+  claim every method except [
+    advance,
+    step,
+    step_blinds,
+    pick_up_pencil,
+    drop_pencil,
+    wedge_peephole,
+    unwedge,
+  ] { @pencils == old @pencils }
 
 // Someone has already left the blinds crooked.
 pub fn Room.new() -> Room {
@@ -202,6 +218,11 @@ fn Room.step(edit self) {
   } else {
     is_unmoved(old @cat, @cat)
   }
+
+  // The rail is where the cords have it, and that alone decides which pencils pop out.
+  claim @slats.blinds.left().rail == @cord(:left).rail()
+  claim @slats.blinds.right().rail == @cord(:right).rail()
+  claim has_stepped(old @pencils, @pencils, @cord(:left).rail(), @cord(:right).rail())
 
   if @clock_pause > 0 { @clock_pause -= 1 } else { @hour = day.later(@hour, step_seconds) }
   @step_tackle()

@@ -1,7 +1,7 @@
 // The spring in the slats. It only proposes where they go, and Blinds has the last word.
-import ../rules/blinds { Blinds, last_station, station_count }
+import ../rules/blinds { Blinds, are_clear_of, last_station, station_count }
 import ../rules/column { Lift, slat_count, thickness }
-import ../rules/wedge { Wedge, Wedges, no_wedges, pencil_length }
+import ../rules/wedge { Wedge, Wedges, have_room, no_wedges, pencil_length }
 import ./bands { edge_at }
 import ./geometry { half_width, microns, millimeters, mix, scatter, share_along, station_x }
 
@@ -74,6 +74,9 @@ pub fn Slats.step(
   presses: [Press],
   wedges: Wedges = no_wedges,
 ) {
+  claim @blinds.left().rail == left and @blinds.right().rail == right
+  claim if have_room(wedges, left, right) { are_clear_of(@blinds, wedges) }
+
   var speeds = List.filled_by(station_count, station => {
     List.filled_by(slat_count, slat => @next_speed(slat, station))
   })

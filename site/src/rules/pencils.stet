@@ -54,35 +54,38 @@ pub fn Pencils.drop(edit self, pencil: Pencil, target: Wedge?, left: Lift, right
   require @places[pencil] == :in_hand
   claim if can_stay(old @wedges(), left, right) { can_stay(@wedges(), left, right) }
 
-  // It's wedged if it can stay there once those that it crowds have gone. Then only they fall, and
-  // any that it squeezes out. Otherwise it falls, and nothing else changes.
-  claim every other in 0..pencil_count {
-    @places[other]
-      == if target is some(wedge) and old @with_newcomer(pencil, wedge, left, right) is some(kept) {
-        if other == pencil {
-          :wedged(wedge)
-        } else {
-          after_popping(old @places[other], kept[other])
-        }
-      } else {
-        if other == pencil { just_fallen } else { old @places[other] }
-      }
+  // It's wedged just if it can stay once those that it crowds have gone.
+  spec kept = target.map(wedge => survivors(old @contenders(pencil, wedge), left, right))
+  claim if kept is some(wedges) and wedges[pencil] is not none {
+    @wedges() == wedges and wedges[pencil] == target
+  } else {
+    @places[pencil] == just_fallen
   }
 
-  if target is some(wedge) and @with_newcomer(pencil, wedge, left, right) is some(kept) {
-    @keep_only(kept)
-    @places[pencil] = :wedged(wedge)
-  } else {
-    @places[pencil] = just_fallen
+  // All that it can do to another is knock it out, and not even that if it falls at once.
+  claim every other in 0..pencil_count {
+    (was, now) = (old @places[other], @places[other])
+    is_knocked_out = was is :wedged(_) and now == just_fallen and @places[pencil] is :wedged(_)
+    other == pencil or now == was or is_knocked_out
   }
+
+  if target is some(wedge) {
+    staying = survivors(@contenders(pencil, wedge), left, right)
+    if staying[pencil] is not none {
+      @keep_only(staying)
+      @places[pencil] = :wedged(wedge)
+      return
+    }
+  }
+
+  @places[pencil] = just_fallen
 }
 
-// The pencils that would be wedged once this one was, or none if it would fall at once.
-fn Pencils.with_newcomer(self, pencil: Pencil, wedge: Wedge, left: Lift, right: Lift) -> Wedges? {
+// A newcomer, and the wedged pencils that it doesn't crowd out.
+fn Pencils.contenders(self, pencil: Pencil, wedge: Wedge) -> Wedges {
   var wedges = keeping(@wedges(), other => not wedge.crowds(other))
   wedges[pencil] = wedge
-  kept = survivors(wedges, left, right)
-  if kept[pencil] is none { none } else { kept }
+  wedges
 }
 
 pub fn Pencils.knock_out_all(edit self) {

@@ -96,10 +96,17 @@ fn Wedge.is_below(self, other: Wedge) -> Bool { (@gap, @x) < (other.gap, other.x
 
 // Whether the pencil is the lowest of those that compete for room that isn't there.
 fn Wedge.is_squeezed_out(self, wedges: Wedges, left: Lift, right: Lift) -> Bool {
-  rivals = keeping(wedges, other => not other.is_below(self))
+  claim if result { not have_room(wedges, left, right) }
+
+  rivals = @and_above(wedges)
+  proof fewer_have_room(rivals, wedges, left, right)
   any station in 0..station_count {
     @bulge(station) > 0 and is_cramped(rivals, left, right, station)
   }
+}
+
+fn Wedge.and_above(self, wedges: Wedges) -> Wedges {
+  keeping(wedges, other => not other.is_below(self))
 }
 
 pub fn keeping(wedges: Wedges, is_kept: fn(Wedge) -> Bool) -> Wedges {
@@ -119,23 +126,54 @@ pub spec fn can_stay(wedges: Wedges, left: Lift, right: Lift) -> Bool {
 
 // The pencils that stay wedged with the rail's ends at these heights.
 pub fn survivors(wedges: Wedges, left: Lift, right: Lift) -> Wedges {
-  claim can_stay(result, left, right)
-  claim every pencil in 0..pencil_count {
-    result[pencil] is none or result[pencil] == wedges[pencil]
-  }
+  claim can_stay(result, left, right) and are_among(result, wedges)
 
   // A pencil falls only if the stack has reached it, or if it and those above it lack room.
   claim every pencil in 0..pencil_count {
     if wedges[pencil] is some(wedge) and result[pencil] is none {
-      rivals =
-        keeping(wedges, other => other.gap >= wedge.gap and not other.is_reached(left, right))
-      wedge.is_reached(left, right) or not have_room(rivals, left, right)
+      wedge.is_reached(left, right)
+        or wedge.is_squeezed_out(unreached(wedges, left, right), left, right)
     }
   }
 
   // None falls without cause, and with both cords down there's never a cause.
   claim if can_stay(wedges, left, right) or (left == 0 and right == 0) { result == wedges }
 
-  unreached = keeping(wedges, wedge => not wedge.is_reached(left, right))
-  keeping(unreached, wedge => not wedge.is_squeezed_out(unreached, left, right))
+  making_room(unreached(wedges, left, right), left, right)
+}
+
+fn unreached(wedges: Wedges, left: Lift, right: Lift) -> Wedges {
+  keeping(wedges, wedge => not wedge.is_reached(left, right))
+}
+
+fn making_room(wedges: Wedges, left: Lift, right: Lift) -> Wedges {
+  claim have_room(result, left, right) and are_among(result, wedges)
+  claim if have_room(wedges, left, right) { result == wedges }
+
+  left_in = keeping(wedges, wedge => not wedge.is_squeezed_out(wedges, left, right))
+  prove every station in 0..station_count { not is_cramped(left_in, left, right, station) } by {
+    lowest_has_room(left_in, wedges, left, right, station)
+  }
+
+  left_in
+}
+
+pub spec fn are_among(few: Wedges, many: Wedges) -> Bool {
+  every pencil in 0..pencil_count { few[pencil] is none or few[pencil] == many[pencil] }
+}
+
+// Of those that take room at a station, the lowest was judged along with all the others.
+proof fn lowest_has_room(few: Wedges, many: Wedges, left: Lift, right: Lift, station: Int) {
+  require 0 <= station < station_count and are_among(few, many)
+  require every entry in few {
+    if entry is some(wedge) and wedge.bulge(station) > 0 {
+      not is_cramped(wedge.and_above(many), left, right, station)
+    }
+  }
+
+  claim not is_cramped(few, left, right, station)
+}
+
+pub proof fn fewer_have_room(few: Wedges, many: Wedges, left: Lift, right: Lift) {
+  claim if are_among(few, many) and have_room(many, left, right) { have_room(few, left, right) }
 }
