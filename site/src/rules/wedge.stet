@@ -97,6 +97,9 @@ fn Wedge.is_below(self, other: Wedge) -> Bool { (@gap, @x) < (other.gap, other.x
 // Whether the pencil is the lowest of those that compete for room that isn't there.
 fn Wedge.is_squeezed_out(self, wedges: Wedges, left: Lift, right: Lift) -> Bool {
   claim if result { not have_room(wedges, left, right) }
+  claim (not result) == every station in 0..station_count {
+    @bulge(station) == 0 or not is_cramped(@and_above(wedges), left, right, station)
+  }
 
   rivals = @and_above(wedges)
   proof fewer_have_room(rivals, wedges, left, right)
@@ -158,22 +161,26 @@ fn making_room(wedges: Wedges, left: Lift, right: Lift) -> Wedges {
   left_in
 }
 
-pub spec fn are_among(few: Wedges, many: Wedges) -> Bool {
+spec fn are_among(few: Wedges, many: Wedges) -> Bool {
   every pencil in 0..pencil_count { few[pencil] is none or few[pencil] == many[pencil] }
 }
 
 // Of those that take room at a station, the lowest was judged along with all the others.
 proof fn lowest_has_room(few: Wedges, many: Wedges, left: Lift, right: Lift, station: Int) {
   require 0 <= station < station_count and are_among(few, many)
-  require every entry in few {
-    if entry is some(wedge) and wedge.bulge(station) > 0 {
-      not is_cramped(wedge.and_above(many), left, right, station)
-    }
+  require every pencil in 0..pencil_count {
+    if few[pencil] is some(wedge) { not wedge.is_squeezed_out(many, left, right) }
   }
 
   claim not is_cramped(few, left, right, station)
+
+  prove every pencil in 0..pencil_count {
+    if few[pencil] is some(wedge) and wedge.bulge(station) > 0 {
+      not is_cramped(wedge.and_above(many), left, right, station)
+    }
+  }
 }
 
-pub proof fn fewer_have_room(few: Wedges, many: Wedges, left: Lift, right: Lift) {
+proof fn fewer_have_room(few: Wedges, many: Wedges, left: Lift, right: Lift) {
   claim if are_among(few, many) and have_room(many, left, right) { have_room(few, left, right) }
 }
