@@ -174,11 +174,29 @@ proof fn lowest_has_room(few: Wedges, many: Wedges, left: Lift, right: Lift, sta
 
   claim not is_cramped(few, left, right, station)
 
-  prove every pencil in 0..pencil_count {
-    if few[pencil] is some(wedge) and wedge.bulge(station) > 0 {
-      not is_cramped(wedge.and_above(many), left, right, station)
-    }
+  lowest = lower(lower(few[0], few[1], station), few[2], station) else return
+  prove not lowest.is_squeezed_out(many, left, right)
+  if lowest.bulge(station) == 0 { return }
+  prove not is_cramped(lowest.and_above(many), left, right, station)
+  takes_no_more(few, lowest.and_above(many), left, right, station)
+}
+
+// The lower of two pencils, preferring one that takes room at the station.
+spec fn lower(a: Wedge?, b: Wedge?, station: Int) -> Wedge? {
+  require 0 <= station < station_count
+
+  one = a else return b
+  other = b else return a
+  if other.bulge(station) == 0 or (one.bulge(station) > 0 and one.is_below(other)) { a } else { b }
+}
+
+proof fn takes_no_more(few: Wedges, many: Wedges, left: Lift, right: Lift, station: Int) {
+  require 0 <= station < station_count
+  require every pencil in 0..pencil_count {
+    if few[pencil] is some(wedge) and wedge.bulge(station) > 0 { many[pencil] == wedge }
   }
+
+  claim if is_cramped(few, left, right, station) { is_cramped(many, left, right, station) }
 }
 
 proof fn fewer_have_room(few: Wedges, many: Wedges, left: Lift, right: Lift) {
