@@ -175,9 +175,7 @@ proof fn lowest_has_room(few: Wedges, many: Wedges, left: Lift, right: Lift, sta
   claim not is_cramped(few, left, right, station)
 
   lowest = lower(lower(few[0], few[1], station), few[2], station) else return
-  prove not lowest.is_squeezed_out(many, left, right)
   if lowest.bulge(station) == 0 { return }
-  prove not is_cramped(lowest.and_above(many), left, right, station)
   takes_no_more(few, lowest.and_above(many), left, right, station)
 }
 
