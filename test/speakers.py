@@ -160,3 +160,9 @@ with open_page() as tab:
 with open_page() as tab:
     tab.click("Strum")
     assert becomes_true(lambda: tab.seconds_heard() > 0.5), "a strum wasn't heard"
+
+# A fall takes seven tenths of a second, and nothing is heard until it ends.
+with open_page() as tab:
+    tab.click("Wedge")
+    tab.click("Unwedge")
+    assert becomes_true(lambda: tab.seconds_heard() > 0.6), "a pencil's clatter wasn't heard"
