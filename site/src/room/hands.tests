@@ -151,6 +151,7 @@ test "whatever two hands do, the slats are drawn in order and then spring straig
   }
 
   hands.release_all(edit room)
+  room.unwedge()
   room.advance(3.5)
   expect room.fingers.is_empty()
   expect every slat in 0..slat_count { room.slats.bend(slat, last_station / 2).abs() < 1.0 }
