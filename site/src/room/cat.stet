@@ -12,6 +12,9 @@ const walking_speed = 135.0
 // A stretch takes nine tenths of a second.
 const stretch_glances = 45
 
+// A paw print stays for ten seconds.
+const print_glances = 500
+
 // The cat stays awake this long after it has arrived or been disturbed.
 const wakeful_seconds = 2.0
 
@@ -29,11 +32,15 @@ pub type Mood =
   | sleeping
 
 // A walk always ends at the chosen patch, so it has no goal of its own.
-type Activity = lying | stretching(glances_left: Int) | walking(at: Spot)
+type Activity = lying | stretching(glances_left: Int) | walking(at: Spot, is_called: Bool)
+
+// The mark that a pat leaves on the floor.
+pub data PawPrint { patch: Patch, glances_left: Int }
 
 pub type Cat {
   pub readonly choice: Choice,
   activity: Activity = :lying,
+  pub readonly paw_print: PawPrint? = none,
 
   // The sun on its patch, at the latest glance.
   pub readonly sunshine: Percent = 0,
@@ -56,7 +63,7 @@ pub type Cat {
   claim every at in @glances.size - @choice.glances.size..@glances.size {
     @glances[at] == @choice.glances[at - (@glances.size - @choice.glances.size)]
   }
-  claim if @activity is :walking(_) { @choice.glances.is_empty() }
+  claim if @activity is :walking(_, _) { @choice.glances.is_empty() }
 
 // The cat is where it was, and its wait has neither gone on nor started again.
 pub spec fn is_unmoved(before: Cat, after: Cat) -> Bool {
@@ -72,7 +79,11 @@ pub spec fn has_glanced(before: Cat, after: Cat, sunshine: Sunshine) -> Bool {
     :stretching(glances_left) => has_stretched(before, after, sunshine, glances_left)
 
     // It doesn't change its mind on the way.
-    :walking(_) => identical(after.choice, before.choice) and after.activity is not :stretching(_)
+    :walking(_, was_called) => identical(after.choice, before.choice) and match after.activity {
+      :walking(_, is_called) => is_called == was_called
+      :lying => true
+      :stretching(_) => false
+    }
   }
 }
 
@@ -82,7 +93,8 @@ spec fn has_waited(before: Cat, after: Cat, sunshine: Sunshine) -> Bool {
     and after.activity == if after.choice.best is none { :lying } else { :stretching(45) }
 }
 
-// As a stretch ends, the cat sets off for the best patch. If there's none, it lies down again.
+// As a stretch ends, the cat sets off for the paw print if that patch has stayed sunnier than its
+// own, and otherwise for the best patch. If there's none, it lies down again.
 spec fn has_stretched(before: Cat, after: Cat, sunshine: Sunshine, glances_left: Int) -> Bool {
   if glances_left > 1 {
     return has_stayed(before, after, sunshine)
@@ -91,8 +103,10 @@ spec fn has_stretched(before: Cat, after: Cat, sunshine: Sunshine, glances_left:
   }
 
   (here, seen) = (before.choice.patch, before.choice.glances + [sunshine])
+  is_print_sunny = before.paw_print is some(print) and has_led(seen, print.patch, here, patience)
   after.choice.glances.is_empty() and match after.activity {
-    :walking(_) => is_best(after.choice.patch, seen, here)
+    :walking(_, true) => is_print_sunny and before.paw_print?.patch == after.choice.patch
+    :walking(_, false) => not is_print_sunny and is_best(after.choice.patch, seen, here)
     :lying => is_best(none, seen, here) and after.choice.patch == here
     :stretching(_) => false
   }
@@ -108,7 +122,7 @@ spec fn has_stayed(before: Cat, after: Cat, sunshine: Sunshine) -> Bool {
 pub fn Cat.new(patch: Patch) -> Cat { Cat { choice: Choice(patch) } }
 
 pub fn Cat.spot(self) -> Spot {
-  if @activity is :walking(at) { at } else { spot_of(@choice.patch) }
+  if @activity is :walking(at, _) { at } else { spot_of(@choice.patch) }
 }
 
 // The cat doesn't compare patches on the way to one, so its wait begins when it lies down.
@@ -130,13 +144,23 @@ pub fn Cat.glance(edit self, sunshine: Sunshine) {
       @choice.glance(sunshine)
       if glances_left > 1 { @activity = :stretching(glances_left - 1) } else { @end_stretch() }
     }
-    :walking(_) => @walk_on()
+    :walking(_, _) => @walk_on()
   }
 
+  @paw_print = aged(@paw_print)
   @sunshine = sunshine[@choice.patch]
   @warmth += (F64(@sunshine) - @warmth) * glance_seconds
   @calm_seconds += glance_seconds
   @purr_left = max(@purr_left - glance_seconds, 0.0)
+}
+
+fn aged(paw_print: PawPrint?) -> PawPrint? {
+  print = try paw_print
+  if print.glances_left > 1 {
+    PawPrint { ..print, glances_left: print.glances_left - 1 }
+  } else {
+    none
+  }
 }
 
 fn Cat.get_up(edit self, toward: Patch) {
@@ -148,9 +172,11 @@ fn Cat.get_up(edit self, toward: Patch) {
 fn Cat.end_stretch(edit self) {
   here = @choice.patch
   if @choice.best is some(best) {
-    @face(best)
-    @choice = Choice(best)
-    @activity = :walking(step_toward(spot_of(here), spot_of(best)))
+    called_to = @take_call()
+    goal = called_to else best
+    @face(goal)
+    @choice = Choice(goal)
+    @activity = :walking(step_toward(spot_of(here), spot_of(goal)), called_to is not none)
   } else {
     @choice = Choice(here)
     @activity = :lying
@@ -158,13 +184,19 @@ fn Cat.end_stretch(edit self) {
   }
 }
 
+// Setting off uses up the paw print, even one that the cat ignores because it's not in better sun.
+fn Cat.take_call(edit self) -> Patch? {
+  print = try @paw_print.take()
+  if @choice.would_accept(print.patch) { print.patch } else { none }
+}
+
 fn Cat.face(edit self, patch: Patch) { @faces_left = spot_of(patch).x < @spot().x }
 
 fn Cat.walk_on(edit self) {
-  :walking(at) = @activity else return
+  :walking(at, is_called) = @activity else return
   goal = spot_of(@choice.patch)
   reached = step_toward(at, goal)
-  @activity = if reached == goal { :lying } else { :walking(reached) }
+  @activity = if reached == goal { :lying } else { :walking(reached, is_called) }
   @disturb()
 }
 
@@ -182,9 +214,16 @@ pub fn Cat.stroke(edit self) -> Bool {
   true
 }
 
+pub fn Cat.call_to(edit self, patch: Patch) {
+  @paw_print = PawPrint { patch, glances_left: print_glances }
+  @disturb()
+}
+
+pub fn Cat.is_coming_over(self) -> Bool { @activity is :walking(_, true) }
+
 pub fn Cat.mood(self, is_daytime: Bool) -> Mood {
   if @activity is :stretching(_) { return :stretching }
-  if @activity is :walking(_) { return :walking }
+  if @activity is :walking(_, _) { return :walking }
   if @purr_left > 0.0 { return :purring }
   if @choice.temptation() > 0.3 { return :tempted }
   if @calm_seconds < wakeful_seconds { return :watchful }

@@ -107,27 +107,134 @@ test "one flicker during the stretch lays the cat down again, and its wait start
   expect cat.spot() == spot_of(25)
 }
 
+test "a pat wakes the cat, and its print stays for 500 glances from the latest one" {
+  var cat = Cat(27)
+  for (patch, glances) in [(3, 300), (40, 500)] {
+    expect cat.mood(true) != :watchful
+    cat.call_to(patch)
+    expect cat.mood(true) == :watchful
+    for _ in 0..glances {
+      expect cat.paw_print?.patch == patch
+      watch(edit cat, 27, 50, 1)
+    }
+  }
+
+  expect cat.paw_print is none and cat.spot() == spot_of(27)
+}
+
+test "the cat comes to a print only if that patch has stayed sunnier than its own" {
+  (sunniest, patted) = (25, 30)
+  (percent, lit_from, goal) =
+    each((8, 1, patted), (7, 1, sunniest), (0, 1, sunniest), (90, 46, patted), (90, 47, sunniest))
+
+  var cat = Cat(27), sunshine = List.filled(patch_count, Percent(0))
+  sunshine[sunniest] = 100
+  cat.call_to(patted)
+  for glance in 1..=200 {
+    if glance == lit_from { sunshine[patted] = percent }
+    cat.glance(sunshine)
+    expect (cat.mood(true) == :stretching) == (125 <= glance < 170)
+    expect (cat.paw_print is none) == (glance >= 170)
+    expect cat.is_coming_over() == (glance >= 170 and goal == patted)
+  }
+
+  expect cat.choice.patch == goal and cat.faces_left == (goal == sunniest)
+}
+
+test "a pat on the cat's own patch doesn't keep it from the sun" {
+  var cat = Cat(27)
+  cat.call_to(27)
+  watch(edit cat, 25, 100, 170)
+  expect cat.choice.patch == 25 and not cat.is_coming_over() and cat.paw_print is none
+}
+
+test "a print counts up to its last glance, and no later" {
+  (delay, goal) = each((330, 30), (331, 25))
+  var cat = Cat(27), sunshine = List.filled(patch_count, Percent(0))
+  cat.call_to(30)
+  for _ in 0..delay { cat.glance(sunshine) }
+  sunshine[25] = 100
+  sunshine[30] = 50
+  for _ in 0..170 { cat.glance(sunshine) }
+  expect cat.choice.patch == goal
+}
+
+test "a print outlasts a stretch that comes to nothing" {
+  var cat = Cat(27)
+  cat.call_to(25)
+  watch(edit cat, 25, 100, 125)
+  watch(edit cat, 25, 0, 45)
+  expect cat.activity == :lying and cat.paw_print?.patch == 25
+  watch(edit cat, 25, 100, 170)
+  expect cat.is_coming_over()
+}
+
+test "a pat during a walk waits for the next one" {
+  var cat = Cat(27), sunshine = List.filled(patch_count, Percent(0))
+  is_first_called = each(true, false)
+  if is_first_called { cat.call_to(25) }
+  watch(edit cat, 25, 100, 170)
+  cat.call_to(30)
+  sunshine[24] = 100
+  sunshine[30] = 50
+  while cat.mood(true) == :walking {
+    expect cat.is_coming_over() == is_first_called
+    cat.glance(sunshine)
+  }
+
+  expect cat.spot() == spot_of(25) and cat.paw_print?.patch == 30
+  for _ in 0..170 { cat.glance(sunshine) }
+  expect cat.choice.patch == 30 and cat.is_coming_over()
+}
+
 // The cat's rule, worked out slowly from all that it has seen since it lay down.
-data Model { patch: Patch, seen: List<Sunshine> = [], got_up_at: Int? = none }
+data Model {
+  patch: Patch,
+  seen: List<Sunshine> = [],
+  got_up_at: Int? = none,
+  is_coming_over: Bool = false,
+
+  // The latest pat since it set off, and how long ago that was.
+  patted: Patch? = none,
+  since_pat: Duration = 0s,
+}
 
 // These are in one row, and no two are equally far from a third, so the nearest is never in doubt.
 const model_patches: List<Patch> = [24, 25, 28, 30]
 
-fn Model.best(self) -> Patch? {
-  if @seen.size < 125 { return none }
+fn Model.sunnier(self) -> List<Patch> {
+  if @seen.size < 125 { return [] }
   latest = @seen[@seen.size - 125..]
-  model_patches
-    .filter(other => latest.all(sunshine => sunshine[other] - sunshine[@patch] >= 8))
-    .min_by(other => (-latest[124][other], (other - @patch).abs()))
+  model_patches.filter(other => latest.all(sunshine => sunshine[other] - sunshine[@patch] >= 8))
+}
+
+fn Model.best(self) -> Patch? {
+  @sunnier().min_by(other => (-@seen[@seen.size - 1][other], (other - @patch).abs()))
+}
+
+fn Model.print(self) -> Patch? {
+  if @since_pat < 10s { @patted } else { none }
+}
+
+fn Model.end_stretch(edit self) {
+  self = if @print() is some(patted) and @sunnier().has(patted) {
+    Model { patch: patted, is_coming_over: true }
+  } else if @best() is some(best) {
+    Model { patch: best }
+  } else {
+    Model { ..self, seen: [], got_up_at: none }
+  }
 }
 
 fn Model.glance(edit self, sunshine: Sunshine) {
   @seen.push(sunshine)
   if @got_up_at is some(glance) {
-    if @seen.size == glance + 45 { self = Model { patch: @best() else @patch } }
+    if @seen.size == glance + 45 { @end_stretch() }
   } else if @best() is not none {
     @got_up_at = @seen.size
   }
+
+  @since_pat += 20ms
 }
 
 // These fall on each side of the margin, and add up to each side of the wait and of the stretch.
@@ -147,8 +254,10 @@ table Span | glances: Int {
   both     | 169
 }
 
-// One patch's light changes, and then the floor stays as it is for a time.
-data Spell { patch: Int where 0 <= it < 4, light: Light, span: Span }
+type ModelIndex = Int where 0 <= it < 4
+
+// One patch's light changes, one may be patted, and then the floor stays as it is for a time.
+data Spell { patch: ModelIndex, light: Light, pat: ModelIndex?, span: Span }
 
 test "however the light comes and goes, the cat gets up, stays or sets off as a slow model does" (
   spells: List<Spell>,
@@ -158,6 +267,11 @@ test "however the light comes and goes, the cat gets up, stays or sets off as a 
   var sunshine = List.filled(patch_count, Percent(0))
   for spell in spells {
     sunshine[model_patches[spell.patch]] = spell.light.percent
+    if spell.pat is some(index) {
+      cat.call_to(model_patches[index])
+      model = Model { ..model, patted: model_patches[index], since_pat: 0s }
+    }
+
     for _ in 0..spell.span.glances {
       start = spot_of(model.patch)
       cat.glance(sunshine)
@@ -165,11 +279,15 @@ test "however the light comes and goes, the cat gets up, stays or sets off as a 
       has_set_off = spot_of(model.patch) != start
       expect (cat.mood(true) == :stretching) == (model.got_up_at is not none)
       expect (cat.mood(true) == :walking) == has_set_off and (cat.spot() != start) == has_set_off
-      expect cat.sunshine == sunshine[model.patch]
+      expect cat.sunshine == sunshine[model.patch] and cat.paw_print?.patch == model.print()
 
       // All the sun goes to a far corner until it has arrived.
-      while cat.mood(true) == :walking { watch(edit cat, 0, 100, 1) }
-      expect cat.spot() == spot_of(model.patch)
+      while cat.mood(true) == :walking {
+        expect cat.is_coming_over() == model.is_coming_over
+        watch(edit cat, 0, 100, 1)
+      }
+
+      expect cat.spot() == spot_of(model.patch) and not cat.is_coming_over()
     }
   }
 }

@@ -96,5 +96,12 @@ fn is_better(a: Patch, b: Patch, sunshine: Sunshine, here: Patch) -> Bool {
   (sunshine[a], steps_between(b, here)) > (sunshine[b], steps_between(a, here))
 }
 
+// Whether this patch has stayed sunnier than the cat's own, though it may not be the best.
+pub fn Choice.would_accept(self, patch: Patch) -> Bool {
+  claim result == has_led(@glances, patch, @patch, patience)
+
+  @streaks[patch] == patience
+}
+
 // How near the cat is to getting up, from 0 to 1.
 pub fn Choice.temptation(self) -> F64 { F64(@streaks.max() else 0) / F64(patience) }
