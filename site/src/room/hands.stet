@@ -1,4 +1,5 @@
 // Turns what pointers do into what happens in the room. Each pointer has hold of one thing.
+import ../rules/patches { Patch }
 import ../rules/pencils { Pencil }
 import ./cord { Side }
 import ./finger { is_on_slats }
@@ -48,6 +49,8 @@ fn pencil_under(room: Room, at: Point, zoom: F64) -> Pencil? {
 
 type Grip =
   | finger
+  // This is a finger too, but one that may yet be a tap.
+  | pat(patch: Patch, last: Point, slack: F64)
   | cord(side: Side, offset: Point)  // The tassel stays `offset` from the pointer.
   | wand(last: Point, slack: F64)    // It's still a tap until the pointer has gone `slack` further.
   | pencil(pencil: Pencil, last: Point, slack: F64)
@@ -57,7 +60,15 @@ pub type Hands { grips: Map<Int, Grip> = Map() }
 pub fn Hands.new() -> Hands { Hands {} }
 
 // `zoom` is how many pixels a millimeter takes up, since a finger is no steadier on a small screen.
-pub fn Hands.press(edit self, edit room: Room, id: Int, at: Point, zoom: F64 = 1.0) {
+// If the press is on the floor, `nearest` is the patch that a tap would pat.
+pub fn Hands.press(
+  edit self,
+  edit room: Room,
+  id: Int,
+  at: Point,
+  zoom: F64 = 1.0,
+  nearest: Patch? = none,
+) {
   @release(edit room, id)
   match target_at(room, at, zoom) {
     :cord(side) => {
@@ -70,7 +81,7 @@ pub fn Hands.press(edit self, edit room: Room, id: Int, at: Point, zoom: F64 = 1
     }
     :slats | :nothing => {
       room.put_finger(id, at, zoom: zoom)
-      @grips[id] = :finger
+      @grips[id] = if nearest is some(patch) { :pat(patch, at, tap_pixels / zoom) } else { :finger }
     }
   }
 }
@@ -79,6 +90,10 @@ pub fn Hands.drag(edit self, edit room: Room, id: Int, to: Point) {
   grip = @grips.get(id) else return
   match grip {
     :finger => room.move_finger(id, to)
+    :pat(patch, last, slack) => {
+      room.move_finger(id, to)
+      @grips[id] = :pat(patch, to, slack - (to - last).length())
+    }
     :cord(side, offset) => room.hold_cord(side, to + offset)
     :wand(last, slack) => {
       room.wand.roll(to - last)
@@ -91,9 +106,16 @@ pub fn Hands.drag(edit self, edit room: Room, id: Int, to: Point) {
   }
 }
 
+// A finger that has touched the cat doesn't also pat the floor.
+pub fn Hands.stroke_cat(edit self, edit room: Room, id: Int) {
+  room.stroke_cat()
+  if @grips.get(id) is some(:pat(_, _, _)) { @grips[id] = :finger }
+}
+
 // The pointer was lifted on purpose, which may complete a tap or wedge a pencil.
 pub fn Hands.lift(edit self, edit room: Room, id: Int) {
   if @grips.get(id) is some(:wand(_, slack)) and slack > 0.0 { room.wand.flip() }
+  if @grips.get(id) is some(:pat(patch, _, slack)) and slack > 0.0 { room.pat_floor(patch) }
   if @grips.get(id) is some(:pencil(pencil, at, slack)) and slack <= 0.0 {
     room.drop_pencil(pencil, wedge_under(at, room.slats))
     _ = @grips.swap_remove(id)
@@ -105,7 +127,7 @@ pub fn Hands.lift(edit self, edit room: Room, id: Int) {
 pub fn Hands.release(edit self, edit room: Room, id: Int) {
   grip = @grips.swap_remove(id) else return
   match grip {
-    :finger => room.lift_finger(id)
+    :finger | :pat(_, _, _) => room.lift_finger(id)
     :cord(side, _) => room.let_go_of_cord(side)
     :wand(_, _) => {}
     :pencil(pencil, _, _) => room.drop_pencil(pencil, none)
@@ -119,6 +141,8 @@ pub fn Hands.release_all(edit self, edit room: Room) {
 // While this is true, a long press is part of the game and shouldn't open the browser's menu.
 pub fn Hands.is_holding(self) -> Bool { not @grips.is_empty() }
 
-pub fn Hands.is_pulling(self) -> Bool { @grips.any((_, grip) => grip is not :finger) }
+pub fn Hands.is_pulling(self) -> Bool {
+  @grips.any((_, grip) => grip is :cord(_, _) | :wand(_, _) | :pencil(_, _, _))
+}
 
 pub fn Hands.is_carrying(self, id: Int) -> Bool { @grips.get(id) is some(:pencil(_, _, _)) }

@@ -2,6 +2,7 @@ import ../rules/blinds { last_station, station_count }
 import ../rules/column { slat_count }
 import ../rules/pencils { just_fallen }
 import ./bands { slat_band }
+import ./cat { PawPrint }
 import ./geometry { point }
 import ./pencil { dark_room, expect_between_its_slats, sill_spot, wedged }
 
@@ -53,6 +54,79 @@ test "a tap on the wand flips the slats, but a drag or an interrupted tap doesn'
     hands.lift(edit room, 1)
     expect room.wand.twist == expected
   }
+}
+
+const on_floor = point(-150.0, -150.0)
+
+fn printed(room: Room) -> Patch? { room.cat.paw_print?.patch }
+
+test "a tap on the floor pats it, but not one that's interrupted or has touched the cat" {
+  var room = Room(), hands = Hands()
+  hands.press(edit room, 1, on_floor, nearest: 2)
+  hands.release_all(edit room)
+  hands.lift(edit room, 1)
+  hands.press(edit room, 1, on_floor, nearest: 2)
+  hands.stroke_cat(edit room, 1)
+  hands.lift(edit room, 1)
+  expect printed(room) is none and room.take_noises() == [:purr]
+
+  hands.press(edit room, 1, on_floor, nearest: 2)
+  expect printed(room) is none and not hands.is_pulling()
+  hands.lift(edit room, 1)
+  room.advance(0.1)
+  expect printed(room) == 2 and room.fingers.is_empty() and room.take_noises().is_empty()
+}
+
+test "a pat allows a finger fewer than 8 pixels, even if it comes back to where it began" {
+  zoom = each(0.3, 1.0, 2.0)
+  (pixels, expected) = each((3.9, some(Patch(2))), (4.1, none))
+  var room = Room(), hands = Hands()
+  hands.press(edit room, 1, on_floor, zoom: zoom, nearest: 2)
+  for to in [on_floor + point(pixels / zoom, 0.0), on_floor] { hands.drag(edit room, 1, to) }
+  hands.lift(edit room, 1)
+  expect printed(room) == expected
+}
+
+test "a finger that's dragged up from the floor strums the slats" {
+  var room = Room(), hands = Hands()
+  hands.press(edit room, 1, on_floor, nearest: 2)
+  hands.drag(edit room, 1, point(-150.0, 440.0))
+  hands.lift(edit room, 1)
+  room.advance(0.2)
+  expect room.longest_strum == slat_count and printed(room) is none
+}
+
+test "of several fingers on the floor, the last to finish its tap has the print" {
+  var room = Room(), hands = Hands()
+  for id in [1, 2, 3] { hands.press(edit room, id, on_floor, nearest: Patch(id)) }
+  hands.drag(edit room, 3, point(100.0, -150.0))
+  for (id, patch) in [(2, 2), (1, 1), (3, 1)] {
+    hands.lift(edit room, id)
+    expect printed(room) == patch
+  }
+}
+
+test "a tap along the top of the floor moves no slat, cord or pencil, however they're hauled" {
+  (left, right) = each((0.0, 0.0), (1.0, 0.0), (0.0, 1.0), (1.0, 1.0))
+  var room = Room(), hands = Hands()
+  room.pull_cord(:left, left)
+  room.pull_cord(:right, right)
+  room.advance(1.0)
+  room.wedge_peephole()
+  var untouched = copy room
+
+  // A finger reaches furthest in the smallest window, which has about this zoom.
+  for x in -700..=700 by 35 {
+    hands.press(edit room, 1, point(F64(x), -106.0), zoom: 0.29, nearest: 2)
+    hands.drag(edit room, 1, point(F64(x), -80.0))
+    room.advance(0.02)
+    untouched.advance(0.02)
+    hands.lift(edit room, 1)
+    expect room.cat.paw_print == PawPrint { patch: 2, glances_left: 500 }
+  }
+
+  expect room.slats == untouched.slats and room.cords == untouched.cords
+  expect room.pencils == untouched.pencils and room.take_noises() == untouched.take_noises()
 }
 
 fn carry(edit room: Room, edit hands: Hands, from: Point, to: Point) {

@@ -1,5 +1,6 @@
 // Everything that moves, and how one part drives the next.
 import ../rules/blinds { are_clear_of }
+import ../rules/patches { Patch }
 import ../rules/pencils { Pencil, Pencils, has_stepped }
 import ../rules/wedge { Wedge, can_stay, pencil_count }
 import ./bands { Band }
@@ -121,6 +122,8 @@ pub fn Room.lift_finger(edit self, id: Int) {
 pub fn Room.stroke_cat(edit self) {
   if @cat.stroke() { @noises.push(:purr) }
 }
+
+pub fn Room.pat_floor(edit self, patch: Patch) { @cat.call_to(patch) }
 
 // Runs a finger down all of the slats, at a stroll.
 pub fn Room.strum(edit self) {

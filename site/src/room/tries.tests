@@ -2,6 +2,7 @@ import ../rules/blinds { station_count }
 import ../rules/column { slat_count }
 import ./geometry { Point, point }
 import ./pencil { dark_room, nearest_wedge }
+import ./room { patch_at }
 
 // Lets time pass a frame at a time, as the page does.
 fn play(edit room: Room, edit tries: Tries, frames: Int) {
@@ -123,6 +124,18 @@ test "one pencil or three lure the cat, and aren't a press and hold" {
   expect Try.all.filter(thing => tries.is_done(thing)) == [:prop, :twist]
   play(edit room, edit tries, 10)
   expect Try.all.filter(thing => tries.is_done(thing)) == [:prop, :twist, :lure]
+}
+
+test "a pat chooses between the patches that a pencil lights, and it's still a lure" {
+  (is_patted, place) = each((true, 5), (false, 4))
+  var room = dark_room(), tries = Tries()
+  if is_patted { room.pat_floor(patch_at(2, 5)) }
+  expect room.pick_up_pencil(0, Point {})
+  room.drop_pencil(0, nearest_wedge(5, -135.0))
+  play(edit room, edit tries, 36)
+  expect room.cat.choice.patch == patch_at(2, place) and room.cat.is_coming_over() == is_patted
+  expect tries.is_done(:lure)
+  if is_patted { expect (room.cat.sunshine - 26).abs() <= 2 }
 }
 
 test "a pencil that's only carried, or falls at once, isn't ticked off" {
