@@ -7,16 +7,17 @@ import ./room/geometry { point }
 import ./sound
 import ./stage
 
-table news(mood: Mood) -> Str {
-  :stretching => "The cat is getting up."
-  :walking    => "The cat is off to a better patch."
-  :purring    => "The cat is purring."
-  :tempted    => "The cat has spotted more sun."
-  :watchful   => "The cat is keeping an eye on you."
-  :sulking    => "The cat would like its sun back."
-  :dozing     => "The cat is dozing."
-  :basking    => "The cat has melted."
-  :sleeping   => "The cat is asleep for the night."
+table news(mood: Mood, is_coming_over: Bool) -> Str {
+  :stretching | _    => "The cat is getting up."
+  :walking    | true => "The cat is coming over."
+  :walking    | _    => "The cat is off to a better patch."
+  :purring    | _    => "The cat is purring."
+  :tempted    | _    => "The cat has spotted more sun."
+  :watchful   | _    => "The cat is keeping an eye on you."
+  :sulking    | _    => "The cat would like its sun back."
+  :dozing     | _    => "The cat is dozing."
+  :basking    | _    => "The cat has melted."
+  :sleeping   | _    => "The cat is asleep for the night."
 }
 
 pub view Controls() {
@@ -79,10 +80,11 @@ view PencilControls() {
 
 view CatNews() {
   live mood = stage.room.mood()
+  live is_coming_over = stage.room.cat.is_coming_over()
   live sunshine = stage.room.cat.sunshine
 
   <div class="news">
-    <p role="status">{news(@mood)}</p>
+    <p role="status">{news(@mood, @is_coming_over)}</p>
     <div class="gauge" aria-hidden="true"><div style.width="{@sunshine}%"></div></div>
     <small>"{@sunshine}% sun on its patch"</small>
   </div>

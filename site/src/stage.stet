@@ -7,6 +7,7 @@ import ./room/cord { Side }
 import ./room/geometry { Point }
 import ./room/hands { Hands, Target, target_at }
 import ./room/room { Room }
+import ./room/sunshine { nearest_patch }
 import ./room/tries { Tries }
 import ./sound
 
@@ -76,13 +77,17 @@ fn zoom_of(event: PointerEvent) -> F64 { camera_for(event.width, event.height).z
 
 fn press_pointer(event: PointerEvent) {
   if event.button != 0 { return }
-  @hands.press(edit @room, event.id, place_of(event), zoom: zoom_of(event))
-  if is_over_cat(event) { @room.stroke_cat() }
+
+  // The patch is found now, since the view may slide before the finger is lifted.
+  spot = camera_for(event.width, event.height).spot_under(place_of(event))
+  nearest = spot.map(nearest_patch)
+  @hands.press(edit @room, event.id, place_of(event), zoom: zoom_of(event), nearest: nearest)
+  if is_over_cat(event) { @hands.stroke_cat(edit @room, event.id) }
 }
 
 fn move_pointer(event: PointerEvent) {
   @hands.drag(edit @room, event.id, place_of(event))
-  if @room.fingers.has(event.id) and is_over_cat(event) { @room.stroke_cat() }
+  if @room.fingers.has(event.id) and is_over_cat(event) { @hands.stroke_cat(edit @room, event.id) }
   @cursor = if is_over_cat(event) {
     "pointer"
   } else {

@@ -81,8 +81,8 @@ fn fiddle(tab: BrowserTab) {
   tab.type("Twist", "100")
   tab.type("Time", "52")
 
-  // The wand is tapped, and the cat is stroked.
-  for (x, y) in [(-214.0, 245.0), (85.0, -195.0)] {
+  // The wand is tapped, the floor is patted, and the cat is stroked.
+  for (x, y) in [(-214.0, 245.0), (-170.0, -148.0), (85.0, -195.0)] {
     press_at(tab, x, y)
     tab.pointer_up()
   }

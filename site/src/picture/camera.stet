@@ -1,4 +1,5 @@
 // How the room is seen. The picture is drawn in the plane of the window's wall, with y pointing up.
+import ../room/day { Spot }
 import ../room/geometry { Point, floor_y, point }
 
 const eye_y = 280.0
@@ -48,3 +49,11 @@ pub fn Camera.project(self, at: Point, depth: F64) -> Point {
 }
 
 pub fn Camera.on_floor(self, x: F64, depth: F64) -> Point { @project(point(x, floor_y), depth) }
+
+// The place on the floor that appears at a point, or none if the wall does.
+pub fn Camera.spot_under(self, at: Point) -> Spot? {
+  if at.y >= floor_y { return none }
+  eye = @eye()
+  scale = (at.y - eye.y) / (floor_y - eye.y)
+  Spot { x: eye.x + (at.x - eye.x) / scale, depth: eye_distance - eye_distance / scale }
+}

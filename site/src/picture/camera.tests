@@ -1,5 +1,5 @@
 import ../rules/patches { patch_count }
-import ../room/sunshine { spot_of }
+import ../room/sunshine { nearest_patch, spot_of }
 
 test "the whole scene fits a wide canvas and a tall one" {
   wide = Camera { width: 2000.0, height: 445.0 }
@@ -12,6 +12,19 @@ test "the floor spreads out and drops as it comes nearer" {
   camera = Camera { width: 800.0, height: 600.0 }
   expect camera.on_floor(100.0, 0.0) == point(100.0, -105.0)
   expect camera.on_floor(100.0, 700.0) == point(200.0, -490.0)
+}
+
+test "each patch is under the point where it's drawn, wherever the view has slid to" {
+  (width, height) = each((320.0, 288.0), (320.0, 600.0), (1500.0, 890.0))
+  camera = Camera { width, height, follows_x: each(-400.0, 0.0, 65.6, 400.0) }
+  for patch in 0..patch_count {
+    spot = spot_of(patch)
+    found = camera.spot_under(camera.on_floor(spot.x, spot.depth)) else panic("it's on the wall")
+    expect found.distance_to(spot) < 0.001 and nearest_patch(found) == patch
+  }
+
+  expect camera.spot_under(point(0.0, -104.0)) is none
+  expect camera.spot_under(point(0.0, -106.0)) is not none
 }
 
 test "the cat's head and body are in view on every patch, on any canvas" {

@@ -9,6 +9,7 @@ import ./furniture { paint_furniture, paint_phone_cord }
 import ./interior
 import ./lighting { Lighting }
 import ./painter { Painter }
+import ./paw_print { paint_paw_print }
 import ./pencil { paint_pencils }
 import ./street { paint_street }
 import ./sunlight { paint_floor_light, stripes_of }
@@ -38,7 +39,11 @@ pub fn paint(pen: CanvasRenderingContext2D, camera: Camera, density: F64, room: 
   paint_wand(tackle_painter, room.wand)
   for cord in room.cords { paint_cord(tackle_painter, cord) }
   paint_furniture(painter, room.seconds())
+
+  // A paw print shows faintly through the cat, which could otherwise hide it.
+  paint_paw_print(painter, room)
   paint_cat(painter, room, stripes, lighting)
+  paint_paw_print(painter, room, opacity: 0.5)
   paint_phone_cord(painter, room.seconds())
   paint_pencils(pencil_painter, room, place => place is :in_hand | :falling(_))
   paint_air(painter, room.sun(), openings, lighting, room.seconds())

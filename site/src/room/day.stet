@@ -62,6 +62,10 @@ fn Sun.slant(self) -> F64 { -0.62 * @across }
 pub data Spot { x: F64, depth: F64 }
 pub Spot is vector
 
+pub fn Spot.distance_to(self, other: Spot) -> F64 {
+  point(other.x - @x, other.depth - @depth).length()
+}
+
 // Where the ray through a point of the window lands.
 pub fn Sun.landing(self, through: Point) -> Spot {
   depth = (through.y - floor_y) * @reach()

@@ -15,6 +15,15 @@ pub fn spot_of(patch: Patch) -> Spot {
   Spot { x: (F64(place_of(patch)) / middle - 1.0) * (200.0 + 0.4 * depth), depth }
 }
 
+pub fn nearest_patch(spot: Spot) -> Patch {
+  var nearest = Patch(0)
+  for patch in 0..patch_count {
+    if spot.distance_to(spot_of(patch)) < spot.distance_to(spot_of(nearest)) { nearest = patch }
+  }
+
+  nearest
+}
+
 pub fn measure(sun: Sun, openings: [Band]) -> Sunshine {
   List.filled_by(patch_count, patch => {
     spot = spot_of(patch)
