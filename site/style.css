@@ -125,3 +125,9 @@ small { color: var(--dim-cream); font-size: 0.8rem; font-variant-numeric: tabula
   .controls { justify-self: end; gap: 0.8rem; padding: 0.9rem; border-radius: 0.8rem; background: #0f1c1fa8 }
   .sliders { grid-template-columns: 1fr }
 }
+
+/* Where the wall is wide enough, the controls spread out, so that they end above the telephone. */
+@media (min-width: 84rem) and (min-aspect-ratio: 29 / 20) {
+  .controls { width: 20rem }
+  .sliders { grid-template-columns: 1fr 1fr }
+}

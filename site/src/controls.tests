@@ -1,7 +1,7 @@
 import test_tabs { BoundingBox, BrowserTab, css, wait }
 import ./picture/camera { Camera }
 import ./helpers {
-  is_cat, is_shivering, is_slat, is_sunlit, open_level_room, open_room, point_at, press_at,
+  color, is_cat, is_shivering, is_slat, is_sunlit, open_level_room, open_room, point_at, press_at,
 }
 
 with test_tabs
@@ -131,8 +131,8 @@ test "on half of a phone's screen, the room keeps the whole width" {
 test "in a window of any shape, the blinds are big enough to play with, and no control covers them" {
   set_time_limit(120s)
   tab = open_room()
-  height = each(280, 350, 480, 600, 758)
-  for width in [300, 320, 400, 480, 540, 560, 700, 900, 1099, 1100, 1600] {
+  height = each(280, 350, 480, 600, 758, 926)
+  for width in [300, 320, 400, 480, 540, 560, 700, 900, 1099, 1100, 1344, 1600] {
     tab.resize(width, height)
     stage = tab.bounding_box(css("canvas"))
     camera = Camera { width: stage.width, height: stage.height }
@@ -147,6 +147,21 @@ test "in a window of any shape, the blinds are big enough to play with, and no c
     }
 
     expect not blinds.overlaps(tab.bounding_box(css(".controls")))
+  }
+}
+
+test "at 1500 by 890 the controls are well clear of the telephone, with Peek's hint or without" {
+  tab = open_room()
+  is_hinting = each(false, true)
+  if is_hinting { tab.press_in("Peek", "enter") }
+  expect tab.is_visible("The arrow keys move the peephole.") == is_hinting
+
+  // The telephone's top is the red prong that's 92 above the wall's origin.
+  (prong, wall) = (color(tab, 498.0, 88.0), color(tab, 498.0, 96.0))
+  expect prong.r > prong.g and wall.r < wall.g
+  for part in if is_hinting { [".controls", "#peek-hint"] } else { [".controls", ".buttons"] } {
+    box = tab.bounding_box(css(part))
+    expect box.y + box.height < 520.0 - 96.0 - 20.0
   }
 }
 
