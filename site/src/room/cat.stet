@@ -58,6 +58,9 @@ pub type Cat {
   // Nothing but a glance at the floor can change the cat's patch, or move it.
   claim every pub method except [glance] { is_unmoved(old self, self) }
 
+  // Only a pat makes a paw print, and only a glance takes one away.
+  claim every pub method except [glance, call_to] { @paw_print == old @paw_print }
+
   // Its choice goes by its latest glances, with none left out.
   claim @choice.glances.size <= @glances.size
   claim every at in @glances.size - @choice.glances.size..@glances.size {
@@ -74,17 +77,29 @@ pub spec fn is_unmoved(before: Cat, after: Cat) -> Bool {
 
 // The cat has taken just one glance, which showed it `sunshine`, and has kept to its rules.
 pub spec fn has_glanced(before: Cat, after: Cat, sunshine: Sunshine) -> Bool {
-  after.glances == before.glances + [sunshine] and match before.activity {
-    :lying => has_waited(before, after, sunshine)
-    :stretching(glances_left) => has_stretched(before, after, sunshine, glances_left)
+  after.glances == before.glances + [sunshine]
+    and has_aged_print(before, after)
+    and match before.activity {
+      :lying => has_waited(before, after, sunshine)
+      :stretching(glances_left) => has_stretched(before, after, sunshine, glances_left)
 
-    // It doesn't change its mind on the way.
-    :walking(_, was_called) => identical(after.choice, before.choice) and match after.activity {
-      :walking(_, is_called) => is_called == was_called
-      :lying => true
-      :stretching(_) => false
+      // It doesn't change its mind on the way.
+      :walking(_, was_called) => identical(after.choice, before.choice) and match after.activity {
+        :walking(_, is_called) => is_called == was_called
+        :lying => true
+        :stretching(_) => false
+      }
     }
-  }
+}
+
+// The paw print goes as the cat sets off or as its time runs out, and otherwise stays where it is.
+spec fn has_aged_print(before: Cat, after: Cat) -> Bool {
+  was = before.paw_print else return after.paw_print is none
+  has_set_off = before.activity is not :walking(_, _) and after.activity is :walking(_, _)
+  if has_set_off or was.glances_left <= 1 { return after.paw_print is none }
+  after.paw_print is some(now)
+    and now.patch == was.patch
+    and now.glances_left == was.glances_left - 1
 }
 
 // A cat that's lying down gets up just when some patch has stayed sunnier than its own.
@@ -132,6 +147,11 @@ pub fn Cat.glance(edit self, sunshine: Sunshine) {
   // It never sets off for sun that has gone.
   claim if @mood(true) == :walking and old @mood(true) != :walking {
     has_led(@glances, @choice.patch, old @choice.patch, patience)
+  }
+
+  // It never comes over uncalled, or twice for one pat.
+  claim if @is_coming_over() and not old @is_coming_over() {
+    (old @paw_print)?.patch == @choice.patch and @paw_print is none
   }
 
   @glances = proof_only(@glances + [sunshine])
@@ -215,6 +235,8 @@ pub fn Cat.stroke(edit self) -> Bool {
 }
 
 pub fn Cat.call_to(edit self, patch: Patch) {
+  claim @paw_print == PawPrint { patch, glances_left: 500 }
+
   @paw_print = PawPrint { patch, glances_left: print_glances }
   @disturb()
 }

@@ -4,7 +4,7 @@ import ../rules/patches { Patch }
 import ../rules/pencils { Pencil, Pencils, has_stepped }
 import ../rules/wedge { Wedge, can_stay, pencil_count }
 import ./bands { Band }
-import ./cat { Cat, Mood, glance_seconds, has_glanced, is_unmoved }
+import ./cat { Cat, Mood, PawPrint, glance_seconds, has_glanced, is_unmoved }
 import ./cord { Cord, Side }
 import ./day { Sun }
 import ./finger { Finger, tap }
@@ -68,6 +68,9 @@ pub type Room {
       and identical(@spare_seconds, old @spare_seconds)
   }
 
+  // Only a pat and time change the paw print.
+  claim every method except [advance, step, pat_floor] { @cat.paw_print == old @cat.paw_print }
+
   // No slat passes through a wedged pencil, and none is left where it should have popped out.
   claim are_clear_of(@slats.blinds, @pencils.wedges())
   claim can_stay(@pencils.wedges(), @slats.blinds.left().rail, @slats.blinds.right().rail)
@@ -123,7 +126,14 @@ pub fn Room.stroke_cat(edit self) {
   if @cat.stroke() { @noises.push(:purr) }
 }
 
-pub fn Room.pat_floor(edit self, patch: Patch) { @cat.call_to(patch) }
+pub fn Room.pat_floor(edit self, patch: Patch) {
+  claim @cat.paw_print == PawPrint { patch, glances_left: 500 }
+
+  // It moves no slat, cord or pencil, and makes no noise.
+  claim identical(self, Room { ..old self, cat: @cat })
+
+  @cat.call_to(patch)
+}
 
 // Runs a finger down all of the slats, at a stroll.
 pub fn Room.strum(edit self) {
@@ -219,7 +229,7 @@ fn Room.step(edit self) {
   claim if @steps_taken % 5 == 0 {
     has_glanced(old @cat, @cat, sunshine.measure(@sun(), @openings()))
   } else {
-    is_unmoved(old @cat, @cat)
+    is_unmoved(old @cat, @cat) and @cat.paw_print == old @cat.paw_print
   }
 
   // The rail is where the cords have it, and that alone decides which pencils pop out.
