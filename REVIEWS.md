@@ -67,3 +67,42 @@ README.md now says that those parts are only tested:
 - A newly wedged pencil knocks out all the others, however far away (`Pencils.contenders`).
 - Picking up one pencil knocks out the others (`Room.pick_up_pencil`).
 - Each frame knocks the pencils out, and makes a paw print (`Room.advance`).
+
+## 2027-01-09, of 4cec41a
+
+A second review of the same code, away from taps on the cat. On the built page in Chromium I tried
+the list of things to try, the Time slider's keys, a cord let go over the controls, two mouse buttons
+at once, a second tab and a hidden one, and twelve windows from 375 by 553 to 3440 by 900. I metered
+the sound of a visit's first purr. Six of the room's days in a row raised no error, and took under
+4 MB of script memory. In a scratch copy I dropped three pencils at random into 400 hauled rooms, half
+of them with a finger held as well. The slats stayed against the pencils' ends in all, and were at
+rest after six seconds in all but one, which had a finger and still trembled by 2 mm.
+
+### Bugs
+
+The three above still stand, since the code hasn't changed. This one is smaller than those.
+
+1. **"Lure it to a peephole in the dark" is ticked when the cat wasn't lured.**
+   - Input: at 1500 by 890, set Time to midnight, let both cords down and shut the slats. Drag the
+     blue pencil from (920, 529) to (930, 115), at the top right. Set Time to 1:00 pm, and both cords
+     to 40%. Once the news reads "The cat is off to a better patch.", press Let down.
+   - Right: the lure stays unticked, as it does without Let down. The cat set off across a bright
+     room for the sun under the rail, in row 1, and the pencil's light falls on row 5. README.md says
+     that a lure is ticked off only when it happens.
+   - Seen: it's ticked, seven times out of seven, and stays so for the visit. The cat lies down in
+     the dark, with 0% or 1% sun, four rows from the pencil's light. In the scratch copy, shutting
+     open slats during an ordinary walk, with that pencil in, did the same in 10 of 40 walks.
+
+### For the owner to decide
+
+- **On a touch screen, a visit's first purr is silent.** At 390 by 664, load the page and tap the
+  cat. The news says that it's purring and Sound is on, but nothing reaches the speakers. A second
+  tap is heard, and so is a mouse's first click. A browser allows no sound until the finger lifts,
+  but nearly all of the purr comes after that.
+- **Early and late in the day, a high peephole can't lure the cat.** With the cords down and the
+  slats shut, set 8:00 am, and press Peek and four of Up. The light lands beyond the last row, below
+  the picture at 1500 by 890, and the cat "would like its sun back". The scratch copy did the same at
+  9:00 am, 5:00 pm and 6:00 pm.
+- **A sudden haul can pop a pencil that a slow one leaves in.** With the cords down, press Wedge, and
+  set both to 47% at once. The rail overshoots and the pencil falls. Raise them a point at a time,
+  and it stays. That's within README.md's rule, but it doesn't mention the bounce.
