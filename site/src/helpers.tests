@@ -84,3 +84,17 @@ pub fn sill(tab: BrowserTab) -> List<Text> {
 }
 
 pub fn wedged_news(tab: BrowserTab) -> Text { tab.texts(css(".pencils [role=status]")).join("") }
+
+// Nothing else on the floor is the pale pink of a paw print.
+pub fn is_pad(found: TestColor) -> Bool { found.r > 140 and found.r > found.b > found.g }
+
+pub fn haul(tab: BrowserTab) {
+  for cord in ["Left cord", "Right cord"] { tab.type(cord, "40") }
+}
+
+pub fn news(tab: BrowserTab) -> Text { tab.texts(css(".news p")).join("") }
+
+// The first word of each thing to try that has been ticked off.
+pub fn ticked(tab: BrowserTab) -> List<Text> {
+  tab.texts(css(".tries .done")).map(line => Text(line.cut(' ').0))
+}

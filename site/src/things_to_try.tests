@@ -1,11 +1,7 @@
 import test_tabs { BrowserTab, becomes_true, css, wait }
-import ./helpers { is_cat, open_level_room, open_room, point_at, press_at }
+import ./helpers { is_cat, open_level_room, open_room, point_at, press_at, ticked }
 
 with test_tabs
-
-fn ticked(tab: BrowserTab) -> List<Text> {
-  tab.texts(css(".tries .done")).map(line => Text(line.cut(' ').0))
-}
 
 test "waiting or tapping ticks nothing off, and a phone shows just the next thing" {
   tab = open_room()

@@ -1,7 +1,7 @@
 // Rows and places are counted from 1, as the ticket counts them.
-import test_tabs { BrowserTab, TestColor, becomes_true, css, wait }
+import test_tabs { BrowserTab, becomes_true, wait }
 import ../helpers {
-  canvas, color, is_cat, is_sunlit, open_level_room, open_room, point_at, press_at,
+  canvas, color, haul, is_cat, is_pad, is_sunlit, news, open_level_room, open_room, point_at, press_at,
 }
 import ../room/geometry { Point }
 import ./camera { Camera }
@@ -20,9 +20,6 @@ fn tap(tab: BrowserTab, at: Point) {
   tab.pointer_up()
 }
 
-// Nothing else on the floor is a pale pink.
-fn is_pad(found: TestColor) -> Bool { found.r > 140 and found.r > found.b > found.g }
-
 // The row and place of each print that the next frame shows.
 fn prints(tab: BrowserTab) -> List<(Int, Int)> {
   wait(100ms)
@@ -30,12 +27,6 @@ fn prints(tab: BrowserTab) -> List<(Int, Int)> {
     .filled_by(55, patch => (patch / 11 + 1, patch % 11 + 1))
     .filter(((row, place)) => is_pad(color(tab, middle_of(row, place).x, middle_of(row, place).y)))
 }
-
-fn haul(tab: BrowserTab) {
-  for cord in ["Left cord", "Right cord"] { tab.type(cord, "40") }
-}
-
-fn news(tab: BrowserTab) -> Text { tab.texts(css(".news p")).join("") }
 
 // How much the brightness varies along a line through the print's heel.
 fn contrast_at(tab: BrowserTab, at: Point) -> Int {

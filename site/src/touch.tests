@@ -1,0 +1,147 @@
+// Presses on and around the cat. A pixel is counted from the window's top left, and rows and places
+// from 1.
+import test_tabs { BrowserTab, TestColor, becomes_true, wait }
+import ./helpers { canvas, haul, is_cat, is_pad, news, open_room, ticked }
+import ./picture/camera { Camera, magnification }
+import ./room/day { Spot }
+import ./room/geometry { Point, point }
+import ./room/room { patch_at }
+import ./room/sunshine { spot_of }
+
+with test_tabs
+
+table Screen | width: Int | height: Int {
+  desktop    | 1500       | 890
+  phone      | 320        | 568
+}
+
+// A tab whose canvas has its top left at `corner`. The phone is touched, and the rest are clicked.
+data Visit { tab: BrowserTab, screen: Screen, corner: Point, size: Point }
+
+// Both cords are down and the slats are shut, at one o'clock. The cat is on row 3, place 7.
+fn visit_dark_room(screen: Screen) -> Visit {
+  tab = open_room(has_touch_screen: screen == :phone)
+  tab.resize(screen.width, screen.height)
+  for (slider, value) in [("Time", "0"), ("Left cord", "0"), ("Twist", "100")] {
+    tab.type(slider, value)
+  }
+
+  wait(2s)
+  tab.type("Time", "52")
+  stage = tab.bounding_box(canvas)
+  Visit { tab, screen, corner: point(stage.x, stage.y), size: point(stage.width, stage.height) }
+}
+
+// Presses the first pixel, goes through the others, and lets go.
+fn Visit.trace(self, pixels: [Point]) {
+  for index, pixel in pixels {
+    at = pixel - @corner
+    match (@screen, index) {
+      (:phone, 0) => @tab.finger_down(canvas, at.x, at.y)
+      (:phone, _) => @tab.finger_move(canvas, at.x, at.y)
+      else => {
+        @tab.point_at(canvas, at.x, at.y)
+        if index == 0 { @tab.pointer_down() }
+      }
+    }
+  }
+
+  if @screen == :phone { @tab.finger_up() } else { @tab.pointer_up() }
+}
+
+fn Visit.tap(self, pixel: Point) { @trace([pixel]) }
+
+fn Visit.color(self, pixel: Point) -> TestColor {
+  @tab.color_at(canvas, pixel.x - @corner.x, pixel.y - @corner.y)
+}
+
+// Whether the next frame has a paw print here.
+fn Visit.shows_print(self, pixel: Point) -> Bool {
+  wait(100ms)
+  is_pad(@color(pixel))
+}
+
+fn Visit.is_purring(self) -> Bool { news(@tab) == "The cat is purring." }
+
+// The pixel that's `offset` from a spot on the floor, once the view has caught up with the cat.
+fn Visit.pixel_of(self, spot: Spot, cat: Spot, offset: Point = Point {}) -> Point {
+  camera = Camera { width: @size.x, height: @size.y, follows_x: cat.x }
+  at = camera.on_floor(spot.x, spot.depth) + offset * magnification(spot.depth)
+  @corner + camera.origin() + point(at.x, -at.y) * camera.zoom()
+}
+
+fn middle_of(row: Int, place: Int) -> Spot { spot_of(patch_at(row, place)) }
+
+test "a tap on the bare floor beside the cat leaves a print, and doesn't stroke it" {
+  set_time_limit(120s)
+  (screen, pixel) = each((Screen.desktop, point(920.0, 739.0)), (Screen.phone, point(207.0, 295.0)))
+  visit = visit_dark_room(screen)
+  wait(5s)
+  visit.tap(pixel)
+  expect visit.shows_print(visit.pixel_of(middle_of(3, 8), middle_of(3, 7)))
+  expect not visit.is_purring() and not ticked(visit.tab).has("Stroke")
+}
+
+test "a tap on the floor beside the cat's head calls it there" {
+  set_time_limit(120s)
+  visit = visit_dark_room(:desktop)
+  wait(5s)
+  visit.tap(point(921.0, 668.0))
+  haul(visit.tab)
+  expect visit.shows_print(point(921.0, 668.0))
+  expect becomes_true(4s, () => news(visit.tab) == "The cat is coming over.")
+  wait(3s)
+  expect is_cat(visit.tab, 153.6, 140.0) and not is_cat(visit.tab, 0.0, 140.0)
+}
+
+test "a tap on the tip of the cat's tail strokes it, and leaves the print where it was" {
+  set_time_limit(120s)
+  visit = visit_dark_room(:desktop)
+  wait(5s)
+  visit.tap(point(579.0, 668.0))
+  wait(1s)
+
+  // The pat has woken the cat, which has lain down and is swishing its tail.
+  tip = List
+      .filled_by(20, step => point(680.0 + 2.0 * F64(step), 706.0))
+      .max_by(pixel => visit.color(pixel).r)
+    else panic("there are no pixels")
+  expect visit.color(tip).r > 80
+  visit.tap(tip)
+  expect visit.is_purring() and visit.shows_print(point(579.0, 668.0))
+  haul(visit.tab)
+  expect becomes_true(4s, () => news(visit.tab) == "The cat is coming over.")
+  wait(3s)
+  expect is_cat(visit.tab, -153.6, 140.0)
+}
+
+// These are in the cat's own millimeters, from the middle of its patch.
+table Posture | hour: Str | ear: Point          | front_paw: Point  | tail: Point {
+  asleep      | "0"       | point(70.0, 42.0)   | point(76.0, 4.0)  | point(-36.0, -3.0)
+  sitting     | "52"      | point(35.0, 122.0)  | point(18.0, 4.0)  | point(-80.0, 8.0)
+  facing_left | "52"      | point(-35.0, 122.0) | point(-18.0, 4.0) | point(80.0, 8.0)
+}
+
+test "a tap on an ear, a front paw or the tail makes the cat purr, and leaves no print" {
+  set_time_limit(120s)
+  (visit, posture) = (visit_dark_room(each(Screen.desktop, :phone)), each(Posture.all))
+  cat = if posture == :facing_left { middle_of(3, 4) } else { middle_of(3, 7) }
+  if posture == :facing_left {
+    visit.tab.press_in("Peek", "enter")
+    for _ in 0..3 { visit.tab.press("left") }
+    expect becomes_true(5s, () => news(visit.tab) == "The cat is off to a better patch.")
+    visit.tab.press("enter")
+    wait(2s)
+  }
+
+  // A print behind the cat would be too faint to find, but it would take the place of this one.
+  print = visit.pixel_of(middle_of(5, 6), cat)
+  for part in [posture.ear, posture.front_paw, posture.tail] {
+    visit.tab.type("Time", posture.hour)
+    visit.tap(print)
+    wait(3500ms)
+    expect not visit.is_purring()
+    visit.tap(visit.pixel_of(cat, cat, offset: part))
+    expect visit.is_purring() and visit.shows_print(print)
+  }
+}
