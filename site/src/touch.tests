@@ -1,8 +1,10 @@
 // Presses on and around the cat. A pixel is counted from the window's top left, and rows and places
 // from 1.
+import math { tau }
 import test_tabs { BrowserTab, TestColor, becomes_true, wait }
 import ./helpers { canvas, haul, is_cat, is_pad, news, open_room, ticked }
 import ./picture/camera { Camera, magnification }
+import ./room/cat { Mood }
 import ./room/day { Spot }
 import ./room/geometry { Point, point }
 import ./room/room { patch_at }
@@ -144,4 +146,101 @@ test "a tap on an ear, a front paw or the tail makes the cat purr, and leaves no
     visit.tap(visit.pixel_of(cat, cat, offset: part))
     expect visit.is_purring() and visit.shows_print(print)
   }
+}
+
+// The sun has just gone. Then the cat is blue all over, but for its eyes, and the floor is brown.
+fn Visit.dim(self) {
+  @tab.type("Time", "76")
+  wait(100ms)
+}
+
+fn is_blue(found: TestColor) -> Bool { found.b >= found.g + 12 }
+fn is_brown(found: TestColor) -> Bool { found.b <= found.g + 2 and found.r < 70 }
+
+fn ring(middle: Point, radius: F64, count: Int) -> List<Point> {
+  List.filled_by(count, step => {
+    angle = tau * F64(step) / F64(count)
+    middle + point(angle.cos(), angle.sin()) * radius
+  })
+}
+
+fn grid(from: Point, to: Point, spacing: F64) -> List<Point> {
+  var pixels = List<Point>()
+  for across in 0..((to.x - from.x) / spacing).to_int_clamped() {
+    for down in 0..((to.y - from.y) / spacing).to_int_clamped() {
+      pixels.push(from + point(F64(across), F64(down)) * spacing)
+    }
+  }
+
+  pixels
+}
+
+// Gets the cat into a mood with all of it in front of the floor, and returns about where it is.
+fn Visit.pose_cat(self, mood: Mood) -> Spot {
+  if mood == :basking {
+    for cord in ["Left cord", "Right cord"] { @tab.type(cord, "100") }
+    wait(4s)
+    return middle_of(3, 7)
+  }
+
+  @tab.press_in("Peek", "enter")
+  for _ in 0..4 { @tab.press("up") }
+  expect becomes_true(5s, () => news(@tab) == "The cat is off to a better patch.")
+  wait(2s)
+  if mood == :sulking { @tab.press("enter") }
+  if mood is :sulking | :dozing { wait(4s) }
+  if mood is :stretching | :walking {
+    for _ in 0..3 { @tab.press("left") }
+    expect becomes_true(5s, () => news(@tab) == "The cat is getting up.")
+    wait(if mood == :walking { 1s } else { 500ms })
+  }
+
+  middle_of(5, 6)
+}
+
+// A tap takes a test half a second, so it can only try a few of the pixels that it finds.
+fn some_of(pixels: [Point], count: Int) -> List<Point> {
+  expect pixels.size >= count
+  List.filled_by(count, step => pixels[(2 * step + 1) * pixels.size / (2 * count)])
+}
+
+// The pixels that stick out furthest in eight directions, such as ears, paws and the tail.
+fn tips_of(pixels: [Point]) -> List<Point> {
+  ring(Point {}, 1.0, 8).filter_map(way => pixels.max_by(at => at.x * way.x + at.y * way.y))
+}
+
+// This goes by the picture's own pixels, so it holds for any way of finding the cat.
+test "in any pose, a tap on fur pats nothing, and one over 4 pixels from it strokes nothing" {
+  set_time_limit(120s)
+  (mood, screen) = each(
+    (Mood.watchful, Screen.desktop),
+    (:dozing, :phone),
+    (:sulking, :phone),
+    (:basking, :desktop),
+    (:stretching, :desktop),
+    (:walking, :phone),
+  )
+
+  visit = visit_dark_room(screen)
+  cat = visit.pose_cat(mood)
+  visit.dim()
+  from =
+    visit.pixel_of(cat, cat, offset: point(-170.0, if mood == :basking { 84.0 } else { 136.0 }))
+  to = visit.pixel_of(cat, cat, offset: point(170.0, -24.0))
+  pixels = grid(from, to, if screen == :phone { 3.0 } else { 7.0 })
+
+  // A whisker is too thin to pass for fur.
+  fur = pixels.filter(pixel => ring(pixel, 1.0, 4).all(near => is_blue(visit.color(near))))
+  floor = pixels
+    .filter(pixel => fur.any(near => 4.0 < (near - pixel).length() < 10.0) and not fur.has(pixel))
+    .filter(pixel => ring(pixel, 4.5, 16).all(near => is_brown(visit.color(near))))
+
+  for pixel in some_of(floor, 12) { visit.tap(pixel) }
+  expect not visit.is_purring()
+
+  print = visit.pixel_of(middle_of(1, 11), cat)
+  visit.tap(print)
+  for pixel in tips_of(fur) { visit.tap(pixel) }
+  expect visit.is_purring() == (mood is not :stretching | :walking)
+  expect visit.shows_print(print)
 }
