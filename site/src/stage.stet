@@ -1,7 +1,7 @@
 // The canvas, and the room that it shows.
 import browser
 import ./picture/camera { Camera }
-import ./picture/cat { is_on_cat }
+import ./picture/cat_outline { CatOutline }
 import ./picture/picture
 import ./room/cord { Side }
 import ./room/geometry { Point }
@@ -98,7 +98,7 @@ fn move_pointer(event: PointerEvent) {
 // A hand that has a pencil in it doesn't touch the cat.
 fn is_over_cat(event: PointerEvent) -> Bool {
   not @hands.is_carrying(event.id)
-    and is_on_cat(camera_for(event.width, event.height), @room, place_of(event))
+    and CatOutline(camera_for(event.width, event.height), @room).has(place_of(event))
 }
 
 // A button that's let go in another window is never reported.

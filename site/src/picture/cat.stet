@@ -6,7 +6,7 @@ import ../room/pose { Figure }
 import ../room/room { Room }
 import ./camera { Camera, magnification }
 import ./cat_body { paint_body, turned }
-import ./cat_face { paint_features, paint_head }
+import ./cat_face { head_stance, paint_features, paint_head }
 import ./cat_thoughts { paint_thoughts }
 import ./color { hex }
 import ./lighting { Lighting }
@@ -28,7 +28,7 @@ pub fn paint_cat(painter: Painter, room: Room, stripes: [List<Spot>], lighting: 
 }
 
 fn paint_whole_head(painter: Painter, figure: Figure, light: Light, clock: F64) {
-  (head, tilt) = (turned(figure.pose.head, figure.facing), figure.pose.head_tilt * figure.facing)
+  (head, tilt) = head_stance(figure)
   painter.pen.rotate(tilt)
   painter.inside(paint_head(painter), () => {
     // The stripes stay level, however the head is tilted.
@@ -52,12 +52,6 @@ fn Light.drape(self, painter: Painter, middle: Point, radius: F64) {
   })
 
   shine_on(painter, shape, @lighting, @strength)
-}
-
-pub fn is_on_cat(camera: Camera, room: Room, at: Point) -> Bool {
-  spot = room.cat.spot()
-  offset = (at - camera.on_floor(spot.x, spot.depth)) / magnification(spot.depth)
-  offset.x.abs() <= 72.0 and -10.0 <= offset.y <= max(room.figure.pose.head.y + 30.0, 64.0)
 }
 
 // The part of the floor that the cat keeps the sun off.

@@ -11,13 +11,19 @@ pub const white_fur = hex(0xe9e4dc)
 
 // Paints the body, and returns its silhouette. `clock` is in seconds.
 pub fn paint_body(painter: Painter, figure: Figure, clock: F64) -> Path2D {
-  pose = breathing(figure.pose, clock)
   silhouette = Path2D()
-  for (shape, color) in body_parts(pose, figure.facing, clock) {
+  for (shape, color) in body_parts(figure, clock) {
     painter.fill(shape, color)
     silhouette.add_path(shape)
   }
 
+  silhouette
+}
+
+// The silhouette that paint_body would return.
+pub fn body_shape(figure: Figure, clock: F64) -> Path2D {
+  silhouette = Path2D()
+  for (shape, _) in body_parts(figure, clock) { silhouette.add_path(shape) }
   silhouette
 }
 
@@ -27,7 +33,8 @@ fn breathing(pose: Pose, clock: F64) -> Pose {
 }
 
 // From the farthest part to the nearest.
-fn body_parts(pose: Pose, facing: F64, clock: F64) -> List<(Path2D, Color)> {
+fn body_parts(figure: Figure, clock: F64) -> List<(Path2D, Color)> {
+  (pose, facing) = (breathing(figure.pose, clock), figure.facing)
   (hip, chest) = (turned(pose.hip, facing), turned(pose.chest, facing))
   middle = (hip + chest) / 2.0 + point(0.0, pose.arch)
   trunk = sausage(hip, middle, chest, pose.hip_size, pose.chest_size)

@@ -1,8 +1,8 @@
 // The cat's head, which always faces the viewer. Its middle is at the origin.
 import browser
-import ../room/geometry { point }
-import ../room/pose { Pose }
-import ./cat_body { fur, white_fur }
+import ../room/geometry { Point, point }
+import ../room/pose { Figure, Pose }
+import ./cat_body { fur, turned, white_fur }
 import ./color { hex, white }
 import ./painter { Painter, curve, line, oval }
 
@@ -10,17 +10,25 @@ const pink = hex(0xe89a9a)
 const ink = hex(0x2b2630)
 const iris = hex(0xf4d35e)
 
-const head_outline = "M 0 -22 C 18 -22 30 -14 29 -1 C 29 5 28 9 26 12 C 28 20 28 29 25 36"
+// A dark line this wide runs round the head, half of it outside the outline.
+pub const rim_width = 2.6
+
+pub const head_outline = "M 0 -22 C 18 -22 30 -14 29 -1 C 29 5 28 9 26 12 C 28 20 28 29 25 36"
   + " C 18 33 12 28 9 22 Q 0 24 -9 22 C -12 28 -18 33 -25 36 C -28 29 -28 20 -26 12"
   + " C -28 9 -29 5 -29 -1 C -30 -14 -18 -22 0 -22 Z"
 
 const blaze_outline =
   "M 0 9 C 3 0 6 -4 13 -8 C 19 -13 14 -22 0 -22 C -14 -22 -19 -13 -13 -8" + " C -6 -4 -3 0 0 9 Z"
 
+// Where the head's middle is on the cat, and how far it's tilted.
+pub fn head_stance(figure: Figure) -> (Point, F64) {
+  (turned(figure.pose.head, figure.facing), figure.pose.head_tilt * figure.facing)
+}
+
 // Paints the head without its features, and returns its silhouette.
 pub fn paint_head(painter: Painter) -> Path2D {
   head = Path2D(head_outline)
-  painter.stroke(head, fur * 0.5, 2.6, opacity: 0.6)
+  painter.stroke(head, fur * 0.5, rim_width, opacity: 0.6)
   painter.fill(head, fur * 1.04)
   painter.fill(Path2D(blaze_outline), white_fur)
   for side in [-1.0, 1.0] {

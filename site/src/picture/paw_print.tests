@@ -1,7 +1,8 @@
 // Rows and places are counted from 1, as the ticket counts them.
 import test_tabs { BrowserTab, becomes_true, wait }
 import ../helpers {
-  canvas, color, haul, is_cat, is_pad, is_sunlit, news, open_level_room, open_room, point_at, press_at,
+  canvas, color, haul, is_cat, is_pad, is_sunlit, news, open_level_room, open_room, point_at,
+  press_at,
 }
 import ../room/geometry { Point }
 import ./camera { Camera }
