@@ -2,7 +2,7 @@
 // from 1.
 import math { tau }
 import test_tabs { BrowserTab, TestColor, becomes_true, wait }
-import ./helpers { canvas, haul, is_cat, is_pad, news, open_room, ticked }
+import ./helpers { canvas, haul, is_cat, is_pad, news, open_room, paint_of, ticked, wedged_news }
 import ./picture/camera { Camera, magnification }
 import ./room/cat { Mood }
 import ./room/day { Spot }
@@ -115,6 +115,33 @@ test "a tap on the tip of the cat's tail strokes it, and leaves the print where 
   expect becomes_true(4s, () => news(visit.tab) == "The cat is coming over.")
   wait(3s)
   expect is_cat(visit.tab, -153.6, 140.0)
+}
+
+// The cat sits up on row 1, place 7, with its head in front of the sill.
+fn visit_cat_under_sill() -> Visit {
+  visit = visit_dark_room(:phone)
+  haul(visit.tab)
+  wait(6s)
+  visit.tab.click("Let down")
+  wait(6s)
+  visit
+}
+
+test "on a phone, a touch on the cat's face strokes it, and throws no pencil" {
+  set_time_limit(120s)
+  visit = visit_cat_under_sill()
+  visit.tap(point(172.0, 238.0))
+  wait(200ms)
+  expect visit.is_purring() and ticked(visit.tab).has("Stroke")
+  sill = [105.0, 160.0, 215.0].map(x => paint_of(visit.color(point(x, 227.0))))
+  expect sill == ["red", "yellow", "blue"]
+}
+
+test "on a phone, a pencil can still be taken from beside the cat's ear" {
+  set_time_limit(120s)
+  visit = visit_cat_under_sill()
+  visit.trace([point(145.0, 227.0), point(160.0, 135.0)])
+  expect wedged_news(visit.tab) == "1 pencil wedged" and not visit.is_purring()
 }
 
 // These are in the cat's own millimeters, from the middle of its patch.
