@@ -81,24 +81,28 @@ fn press_pointer(event: PointerEvent) {
   // The patch is found now, since the view may slide before the finger is lifted.
   spot = camera_for(event.width, event.height).spot_under(place_of(event))
   nearest = spot.map(nearest_patch)
-  @hands.press(edit @room, event.id, place_of(event), zoom: zoom_of(event), nearest: nearest)
-  if is_over_cat(event) { @hands.stroke_cat(edit @room, event.id) }
+  @hands.press(
+    edit @room,
+    event.id,
+    place_of(event),
+    zoom: zoom_of(event),
+    nearest: nearest,
+    is_on_cat: is_over_cat(event),
+  )
 }
 
 fn move_pointer(event: PointerEvent) {
-  @hands.drag(edit @room, event.id, place_of(event))
-  if @room.fingers.has(event.id) and is_over_cat(event) { @hands.stroke_cat(edit @room, event.id) }
-  @cursor = if is_over_cat(event) {
+  is_on_cat = is_over_cat(event)
+  @hands.drag(edit @room, event.id, place_of(event), is_on_cat: is_on_cat)
+  @cursor = if is_on_cat {
     "pointer"
   } else {
     cursor_over(target_at(@room, place_of(event), zoom_of(event)))
   }
 }
 
-// A hand that has a pencil in it doesn't touch the cat.
 fn is_over_cat(event: PointerEvent) -> Bool {
-  not @hands.is_carrying(event.id)
-    and CatOutline(camera_for(event.width, event.height), @room).has(place_of(event))
+  CatOutline(camera_for(event.width, event.height), @room).has(place_of(event))
 }
 
 // A button that's let go in another window is never reported.

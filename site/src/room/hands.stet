@@ -5,7 +5,7 @@ import ./cord { Side }
 import ./finger { is_on_slats }
 import ./geometry { Point }
 import ./pencil { half_length, wedge_under }
-import ./room { Room }
+import ./room { Room, is_only_stroked }
 import ./wand { is_on_wand, wand_top }
 
 // A pointer that has gone fewer pixels than this has only tapped.
@@ -68,7 +68,11 @@ pub fn Hands.press(
   at: Point,
   zoom: F64 = 1.0,
   nearest: Patch? = none,
+  is_on_cat: Bool = false,
 ) {
+  // A press on the cat takes hold of nothing that's behind it.
+  claim if is_on_cat and not (old @grips).has(id) { is_only_stroked(old room, room) }
+
   @release(edit room, id)
   match target_at(room, at, zoom) {
     :cord(side) => {
@@ -84,9 +88,11 @@ pub fn Hands.press(
       @grips[id] = if nearest is some(patch) { :pat(patch, at, tap_pixels / zoom) } else { :finger }
     }
   }
+
+  if is_on_cat and not @is_carrying(id) { @stroke_cat(edit room, id) }
 }
 
-pub fn Hands.drag(edit self, edit room: Room, id: Int, to: Point) {
+pub fn Hands.drag(edit self, edit room: Room, id: Int, to: Point, is_on_cat: Bool = false) {
   grip = @grips.get(id) else return
   match grip {
     :finger => room.move_finger(id, to)
@@ -104,10 +110,12 @@ pub fn Hands.drag(edit self, edit room: Room, id: Int, to: Point) {
       @grips[id] = :pencil(pencil, to, slack - (to - last).length())
     }
   }
+
+  if is_on_cat and room.fingers.has(id) { @stroke_cat(edit room, id) }
 }
 
 // A finger that has touched the cat doesn't also pat the floor.
-pub fn Hands.stroke_cat(edit self, edit room: Room, id: Int) {
+fn Hands.stroke_cat(edit self, edit room: Room, id: Int) {
   room.stroke_cat()
   if @grips.get(id) is some(:pat(_, _, _)) { @grips[id] = :finger }
 }
@@ -145,4 +153,4 @@ pub fn Hands.is_pulling(self) -> Bool {
   @grips.any((_, grip) => grip is :cord(_, _) | :wand(_, _) | :pencil(_, _, _))
 }
 
-pub fn Hands.is_carrying(self, id: Int) -> Bool { @grips.get(id) is some(:pencil(_, _, _)) }
+fn Hands.is_carrying(self, id: Int) -> Bool { @grips.get(id) is some(:pencil(_, _, _)) }

@@ -65,8 +65,7 @@ test "a tap on the floor pats it, but not one that's interrupted or has touched 
   hands.press(edit room, 1, on_floor, nearest: 2)
   hands.release_all(edit room)
   hands.lift(edit room, 1)
-  hands.press(edit room, 1, on_floor, nearest: 2)
-  hands.stroke_cat(edit room, 1)
+  hands.press(edit room, 1, on_floor, nearest: 2, is_on_cat: true)
   hands.lift(edit room, 1)
   expect printed(room) is none and room.take_noises() == [:purr]
 
@@ -229,6 +228,71 @@ test "whatever two hands do, the slats are drawn in order and then spring straig
   room.advance(3.5)
   expect room.fingers.is_empty()
   expect every slat in 0..slat_count { room.slats.bend(slat, last_station / 2).abs() < 1.0 }
+}
+
+// The cat is taken to be in front of each kind of thing in turn, even those that it can't get near.
+type Behind = cord(Side) | wand | pencil(Pencil) | place(Place)
+
+fn Behind.point(self, room: Room) -> Point {
+  match self {
+    :cord(side) => room.cord(side).tassel()
+    :wand => point(-214.0, 240.0)
+    :pencil(pencil) => room.stance(pencil).middle
+    :place(place) => place.point()
+  }
+}
+
+// Two of these slips come to fewer than 8 pixels.
+data Slip { x: Int where -2 <= it <= 2, y: Int where -3 <= it <= 3, is_on_cat: Bool }
+
+// Presses, and slips twice. Time passes between, for long enough to start a peephole.
+fn tap_slowly(edit room: Room, at: Point, is_on_cat: Bool, slips: [Slip; 2], zoom: F64) {
+  var hands = Hands(), to = at
+  hands.press(edit room, 1, at, zoom: zoom, nearest: 2, is_on_cat: is_on_cat)
+  for slip in slips {
+    room.advance(0.2)
+    to += point(F64(slip.x), F64(slip.y)) / zoom
+    hands.drag(edit room, 1, to, is_on_cat: slip.is_on_cat)
+  }
+
+  hands.lift(edit room, 1)
+  room.advance(0.2)
+}
+
+fn expect_alike(edit room: Room, edit other: Room) {
+  expect room.cat.paw_print == other.cat.paw_print and room.mood() == other.mood()
+  expect room.take_noises() == other.take_noises() and room.pencils == other.pencils
+  expect room.cords == other.cords and room.wand == other.wand and room.slats == other.slats
+}
+
+test "a tap on the cat does just what the Stroke button does, whatever is behind it" (
+  behind: Behind,
+  slips: [Slip; 2],
+  is_on_phone: Bool,
+) {
+  set_time_limit(120s)
+  var room = Room()
+  room.wedge_peephole()
+  room.pat_floor(7)
+  var stroked = copy room
+  stroked.stroke_cat()
+  for _ in 0..3 { stroked.advance(0.2) }
+  tap_slowly(edit room, behind.point(room), true, slips, if is_on_phone { 0.3 } else { 1.0 })
+  expect_alike(edit room, edit stroked)
+}
+
+test "a tap that misses the cat does what it would with no cat there, even if it slips onto it" (
+  behind: Behind,
+  slips: [Slip; 2],
+  is_on_phone: Bool,
+) {
+  set_time_limit(120s)
+  var room = Room(), catless = Room()
+  (at, zoom) = (behind.point(room), if is_on_phone { 0.3 } else { 1.0 })
+  misses = [Slip { ..slips[0], is_on_cat: false }, Slip { ..slips[1], is_on_cat: false }]
+  tap_slowly(edit room, at, false, slips, zoom)
+  tap_slowly(edit catless, at, false, misses, zoom)
+  expect_alike(edit room, edit catless)
 }
 
 type Play =

@@ -122,6 +122,12 @@ pub fn Room.lift_finger(edit self, id: Int) {
   if edit @fingers.get(id) is some(finger) { finger.lift() }
 }
 
+// No slat, cord or pencil has been touched, no finger put down, and no paw print made or replaced.
+pub spec fn is_only_stroked(before: Room, after: Room) -> Bool {
+  identical(after, Room { ..before, cat: after.cat, noises: after.noises })
+    and after.cat.paw_print == before.cat.paw_print
+}
+
 pub fn Room.stroke_cat(edit self) {
   if @cat.stroke() { @noises.push(:purr) }
 }
