@@ -65,6 +65,12 @@ fn Visit.shows_print(self, pixel: Point) -> Bool {
 
 fn Visit.is_purring(self) -> Bool { news(@tab) == "The cat is purring." }
 
+// A phone shows just the next thing to try, so this widens the window.
+fn Visit.has_ticked_stroke(self) -> Bool {
+  @tab.resize(1500, 890)
+  ticked(@tab).has("Stroke")
+}
+
 // The pixel that's `offset` from a spot on the floor, once the view has caught up with the cat.
 fn Visit.pixel_of(self, spot: Spot, cat: Spot, offset: Point = Point {}) -> Point {
   camera = Camera { width: @size.x, height: @size.y, follows_x: cat.x }
@@ -81,7 +87,7 @@ test "a tap on the bare floor beside the cat leaves a print, and doesn't stroke 
   wait(5s)
   visit.tap(pixel)
   expect visit.shows_print(visit.pixel_of(middle_of(3, 8), middle_of(3, 7)))
-  expect not visit.is_purring() and not ticked(visit.tab).has("Stroke")
+  expect not visit.is_purring() and not visit.has_ticked_stroke()
 }
 
 test "a tap on the floor beside the cat's head calls it there" {
@@ -132,9 +138,9 @@ test "on a phone, a touch on the cat's face strokes it, and throws no pencil" {
   visit = visit_cat_under_sill()
   visit.tap(point(172.0, 238.0))
   wait(200ms)
-  expect visit.is_purring() and ticked(visit.tab).has("Stroke")
   sill = [105.0, 160.0, 215.0].map(x => paint_of(visit.color(point(x, 227.0))))
   expect sill == ["red", "yellow", "blue"]
+  expect visit.is_purring() and visit.has_ticked_stroke()
 }
 
 test "on a phone, a pencil can still be taken from beside the cat's ear" {

@@ -47,12 +47,12 @@ fn pencil_under(room: Room, at: Point, zoom: F64) -> Pencil? {
   near.min_by(pencil => (at - room.stance(pencil).middle).length())
 }
 
+// It's still a tap until the pointer has gone `slack` further than `last`.
 type Grip =
-  | finger
-  // This is a finger too, but one that may yet be a tap.
-  | pat(patch: Patch, last: Point, slack: F64)
-  | cord(side: Side, offset: Point)  // The tassel stays `offset` from the pointer.
-  | wand(last: Point, slack: F64)    // It's still a tap until the pointer has gone `slack` further.
+  | finger(patch: Patch?, last: Point, slack: F64)  // A tap would pat `patch`.
+  | cat(last: Point, slack: F64, zoom: F64)         // This becomes a finger once it's dragged off.
+  | cord(side: Side, offset: Point)                 // The tassel stays `offset` from the pointer.
+  | wand(last: Point, slack: F64)
   | pencil(pencil: Pencil, last: Point, slack: F64)
 
 pub type Hands { grips: Map<Int, Grip> = Map() }
@@ -71,9 +71,16 @@ pub fn Hands.press(
   is_on_cat: Bool = false,
 ) {
   // A press on the cat takes hold of nothing that's behind it.
+  claim if is_on_cat { @grips.get(id) is some(:cat(_, _, _)) }
   claim if is_on_cat and not (old @grips).has(id) { is_only_stroked(old room, room) }
 
   @release(edit room, id)
+  if is_on_cat {
+    room.stroke_cat()
+    @grips[id] = :cat(at, tap_pixels / zoom, zoom)
+    return
+  }
+
   match target_at(room, at, zoom) {
     :cord(side) => {
       if @grips.any((_, grip) => grip is :cord(held, _) and held == side) { return }
@@ -85,20 +92,35 @@ pub fn Hands.press(
     }
     :slats | :nothing => {
       room.put_finger(id, at, zoom: zoom)
-      @grips[id] = if nearest is some(patch) { :pat(patch, at, tap_pixels / zoom) } else { :finger }
+      @grips[id] = :finger(nearest, at, tap_pixels / zoom)
     }
   }
-
-  if is_on_cat and not @is_carrying(id) { @stroke_cat(edit room, id) }
 }
 
 pub fn Hands.drag(edit self, edit room: Room, id: Int, to: Point, is_on_cat: Bool = false) {
+  // A press on the cat takes hold of nothing for as long as it stays there.
+  claim if is_on_cat and (old @grips).get(id) is some(:cat(_, _, _)) {
+    is_only_stroked(old room, room) and @grips.get(id) is some(:cat(_, _, _))
+  }
+
   grip = @grips.get(id) else return
   match grip {
-    :finger => room.move_finger(id, to)
-    :pat(patch, last, slack) => {
+    :finger(patch, last, slack) => {
+      slack_left = slack - (to - last).length()
       room.move_finger(id, to)
-      @grips[id] = :pat(patch, to, slack - (to - last).length())
+      if is_on_cat and slack_left <= 0.0 { room.stroke_cat() }
+      @grips[id] = :finger(patch, to, slack_left)
+    }
+    :cat(last, slack, zoom) => {
+      slack_left = slack - (to - last).length()
+      if is_on_cat { room.stroke_cat() }
+      if is_on_cat or slack_left > 0.0 {
+        @grips[id] = :cat(to, slack_left, zoom)
+      } else {
+        room.put_finger(id, last, zoom: zoom)
+        room.move_finger(id, to)
+        @grips[id] = :finger(none, to, slack_left)
+      }
     }
     :cord(side, offset) => room.hold_cord(side, to + offset)
     :wand(last, slack) => {
@@ -110,20 +132,17 @@ pub fn Hands.drag(edit self, edit room: Room, id: Int, to: Point, is_on_cat: Boo
       @grips[id] = :pencil(pencil, to, slack - (to - last).length())
     }
   }
-
-  if is_on_cat and room.fingers.has(id) { @stroke_cat(edit room, id) }
-}
-
-// A finger that has touched the cat doesn't also pat the floor.
-fn Hands.stroke_cat(edit self, edit room: Room, id: Int) {
-  room.stroke_cat()
-  if @grips.get(id) is some(:pat(_, _, _)) { @grips[id] = :finger }
 }
 
 // The pointer was lifted on purpose, which may complete a tap or wedge a pencil.
 pub fn Hands.lift(edit self, edit room: Room, id: Int) {
+  claim if (old @grips).get(id) is some(:cat(_, _, _)) { identical(room, old room) }
+
   if @grips.get(id) is some(:wand(_, slack)) and slack > 0.0 { room.wand.flip() }
-  if @grips.get(id) is some(:pat(patch, _, slack)) and slack > 0.0 { room.pat_floor(patch) }
+  if @grips.get(id) is some(:finger(some(patch), _, slack)) and slack > 0.0 {
+    room.pat_floor(patch)
+  }
+
   if @grips.get(id) is some(:pencil(pencil, at, slack)) and slack <= 0.0 {
     room.drop_pencil(pencil, wedge_under(at, room.slats))
     _ = @grips.swap_remove(id)
@@ -135,9 +154,9 @@ pub fn Hands.lift(edit self, edit room: Room, id: Int) {
 pub fn Hands.release(edit self, edit room: Room, id: Int) {
   grip = @grips.swap_remove(id) else return
   match grip {
-    :finger | :pat(_, _, _) => room.lift_finger(id)
+    :finger(_, _, _) => room.lift_finger(id)
     :cord(side, _) => room.let_go_of_cord(side)
-    :wand(_, _) => {}
+    :cat(_, _, _) | :wand(_, _) => {}
     :pencil(pencil, _, _) => room.drop_pencil(pencil, none)
   }
 }
@@ -152,5 +171,3 @@ pub fn Hands.is_holding(self) -> Bool { not @grips.is_empty() }
 pub fn Hands.is_pulling(self) -> Bool {
   @grips.any((_, grip) => grip is :cord(_, _) | :wand(_, _) | :pencil(_, _, _))
 }
-
-fn Hands.is_carrying(self, id: Int) -> Bool { @grips.get(id) is some(:pencil(_, _, _)) }

@@ -60,7 +60,7 @@ const on_floor = point(-150.0, -150.0)
 
 fn printed(room: Room) -> Patch? { room.cat.paw_print?.patch }
 
-test "a tap on the floor pats it, but not one that's interrupted or has touched the cat" {
+test "a tap on the floor pats it, but not one that's interrupted or is on the cat" {
   var room = Room(), hands = Hands()
   hands.press(edit room, 1, on_floor, nearest: 2)
   hands.release_all(edit room)
@@ -93,6 +93,35 @@ test "a finger that's dragged up from the floor strums the slats" {
   hands.lift(edit room, 1)
   room.advance(0.2)
   expect room.longest_strum == slat_count and printed(room) is none
+}
+
+test "a finger that's dragged off the cat strums the slats, and one that's dragged onto it strokes it" {
+  var room = Room(), hands = Hands()
+  hands.press(edit room, 1, on_floor, nearest: 2, is_on_cat: true)
+  hands.drag(edit room, 1, point(-150.0, 440.0))
+  hands.lift(edit room, 1)
+  room.advance(3.0)
+  expect room.longest_strum == slat_count and printed(room) is none and room.mood() != :purring
+
+  hands.press(edit room, 1, on_floor, nearest: 2)
+  hands.drag(edit room, 1, on_floor + point(9.0, 0.0), is_on_cat: true)
+  hands.lift(edit room, 1)
+  expect room.mood() == :purring and printed(room) is none
+}
+
+test "one hand strokes the cat while others pat the floor and carry a pencil or a cord over it" {
+  var room = Room(), hands = Hands()
+  hands.press(edit room, 1, sill_spot(0))
+  hands.press(edit room, 2, room.cord(:right).tassel())
+  hands.press(edit room, 3, on_floor, nearest: 2)
+  for id in [1, 2] {
+    hands.drag(edit room, id, point(85.0, -195.0), is_on_cat: true)
+  }
+
+  expect room.mood() != :purring
+  hands.press(edit room, 4, point(85.0, -195.0), nearest: 28, is_on_cat: true)
+  for id in [3, 4] { hands.lift(edit room, id) }
+  expect room.mood() == :purring and printed(room) == 2 and room.pencils.places[0] == :in_hand
 }
 
 test "of several fingers on the floor, the last to finish its tap has the print" {
