@@ -87,22 +87,25 @@ fn press_pointer(event: PointerEvent) {
     place_of(event),
     zoom: zoom_of(event),
     nearest: nearest,
-    is_on_cat: is_over_cat(event),
+    is_on_cat: outline_of_cat(event).has(place_of(event)),
   )
 }
 
 fn move_pointer(event: PointerEvent) {
-  is_on_cat = is_over_cat(event)
-  @hands.drag(edit @room, event.id, place_of(event), is_on_cat: is_on_cat)
-  @cursor = if is_on_cat {
-    "pointer"
-  } else {
-    cursor_over(target_at(@room, place_of(event), zoom_of(event)))
+  (outline, to) = (outline_of_cat(event), place_of(event))
+
+  // A quick finger can cross the cat between one event and the next.
+  if @hands.finger_at(event.id) is some(from) and outline.last_fur(from, to) is some(fur) {
+    @hands.drag(edit @room, event.id, fur, is_on_cat: true)
   }
+
+  is_on_cat = outline.has(to)
+  @hands.drag(edit @room, event.id, to, is_on_cat: is_on_cat)
+  @cursor = if is_on_cat { "pointer" } else { cursor_over(target_at(@room, to, zoom_of(event))) }
 }
 
-fn is_over_cat(event: PointerEvent) -> Bool {
-  CatOutline(camera_for(event.width, event.height), @room).has(place_of(event))
+fn outline_of_cat(event: PointerEvent) -> CatOutline {
+  CatOutline(camera_for(event.width, event.height), @room)
 }
 
 // A button that's let go in another window is never reported.

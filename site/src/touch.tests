@@ -150,6 +150,16 @@ test "on a phone, a pencil can still be taken from beside the cat's ear" {
   expect wedged_news(visit.tab) == "1 pencil wedged" and not visit.is_purring()
 }
 
+test "a flick strokes the cat though it only crosses the tail, but not if it passes by" {
+  set_time_limit(120s)
+  visit = visit_dark_room(:desktop)
+  wait(5s)
+  visit.trace([point(680.0, 660.0), point(680.0, 800.0), point(950.0, 790.0)])
+  expect not visit.is_purring()
+  visit.trace([point(745.0, 660.0), point(745.0, 800.0)])
+  expect visit.is_purring()
+}
+
 // These are in the cat's own millimeters, from the middle of its patch.
 table Posture | hour: Str | ear: Point          | front_paw: Point  | tail: Point {
   asleep      | "0"       | point(70.0, 42.0)   | point(76.0, 4.0)  | point(-36.0, -3.0)

@@ -9,6 +9,9 @@ import ./cat_face { head_outline, head_stance, rim_width }
 // A touch can miss the fur by this many pixels.
 const margin_pixels = 3.0
 
+// This is less than half the width of the tail.
+const search_step = 6.0
+
 // A shape on the plane of the wall, with all that's within `margin` of it.
 data Part { shape: Path2D, margin: F64 }
 
@@ -42,4 +45,16 @@ pub fn CatOutline.has(self, at: Point) -> Bool {
     @pen.is_point_in_path(part.shape, at.x, at.y, :nonzero)
       or @pen.is_point_in_stroke(part.shape, at.x, at.y)
   })
+}
+
+// The last of the fur that's passed on the way between two points. This leaves out the margin, which
+// takes far longer to test.
+pub fn CatOutline.last_fur(self, from: Point, to: Point) -> Point? {
+  steps = ((to - from).length() / search_step).ceil().to_int_clamped()
+  for step in reverse 1..steps {
+    at = from + (to - from) * (F64(step) / F64(steps))
+    if @parts.any(part => @pen.is_point_in_path(part.shape, at.x, at.y, :nonzero)) { return at }
+  }
+
+  none
 }

@@ -171,3 +171,11 @@ pub fn Hands.is_holding(self) -> Bool { not @grips.is_empty() }
 pub fn Hands.is_pulling(self) -> Bool {
   @grips.any((_, grip) => grip is :cord(_, _) | :wand(_, _) | :pencil(_, _, _))
 }
+
+// Where a pointer was last seen, if it's one that can stroke the cat.
+pub fn Hands.finger_at(self, id: Int) -> Point? {
+  match try @grips.get(id) {
+    :finger(_, last, _) | :cat(last, _, _) => last
+    :cord(_, _) | :wand(_, _) | :pencil(_, _, _) => none
+  }
+}
