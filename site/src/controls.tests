@@ -1,4 +1,4 @@
-import test_tabs { BoundingBox, BrowserTab, css, wait }
+import test_tabs { BoundingBox, BrowserTab, TestColor, css, wait }
 import ./picture/camera { Camera }
 import ./helpers {
   color, is_cat, is_shivering, is_slat, is_sunlit, open_level_room, open_room, point_at, press_at,
@@ -163,6 +163,67 @@ test "at 1500 by 890 the controls are well clear of the telephone, with Peek's h
     box = tab.bounding_box(css(part))
     expect box.y + box.height < 520.0 - 96.0 - 20.0
   }
+}
+
+// The boxes of all that the controls show.
+fn covers(tab: BrowserTab) -> List<BoundingBox> { tab.bounding_boxes(css(".controls, #peek-hint")) }
+
+// The squares whose corners have a color that `is_wanted` picks. This looks at the canvas's right
+// side, between two shares of the way down it.
+fn pixels_of(
+  tab: BrowserTab,
+  from: F64,
+  to: F64,
+  is_wanted: fn(TestColor) -> Bool,
+) -> List<BoundingBox> {
+  stage = tab.bounding_box(css("canvas"))
+  var found = List<BoundingBox>()
+  for x in (stage.width * 0.7).to_int_clamped()..stage.width.to_int_clamped() by 10 {
+    for y in (stage.height * from).to_int_clamped()..(stage.height * to).to_int_clamped() by 10 {
+      if is_wanted(tab.color_at(css("canvas"), F64(x), F64(y))) {
+        found.push(BoundingBox {
+          x: stage.x + F64(x),
+          y: stage.y + F64(y),
+          width: 10.0,
+          height: 10.0,
+        })
+      }
+    }
+  }
+
+  found
+}
+
+test "on a laptop, the cat lies down clear of the controls on the morning's farthest patch" {
+  set_time_limit(120s)
+  tab = open_level_room(100)
+  (width, height) = each((1100, 520), (1280, 585))
+  tab.resize(width, height)
+  tab.type("Time", "32")
+  tab.press_in("Peek", "enter")
+  for _ in 0..5 { tab.press("right") }
+  wait(9s)
+
+  // This looks only in front of the floor, which is far less blue than the fur.
+  fur = pixels_of(tab, 0.72, 1.0, found => found.b > 50 and found.b * 100 > found.r * 80)
+  expect fur.size > 20 and covers(tab).size == 2
+  expect not covers(tab).any(cover => fur.any(pixel => pixel.overlaps(cover)))
+}
+
+test "on a laptop, the controls are clear of the telephone, and all in the window" {
+  set_time_limit(120s)
+  tab = open_room()
+  tab.press_in("Peek", "enter")
+  (width, height) = each((1100, 520), (1280, 585), (1280, 720), (1366, 650))
+  tab.resize(width, height)
+  wait(100ms)
+  red = pixels_of(tab, 0.45, 0.55, found => found.r > 90 and found.r > 2 * found.g)
+  expect red.size > 4 and not covers(tab).any(cover => red.any(pixel => pixel.overlaps(cover)))
+
+  controls = tab.bounding_boxes(css("button, input"))
+  expect controls.size == 11 and controls.all(box => box.y + box.height <= F64(height))
+  tab.click("Wedge")
+  expect tab.is_visible("1 pencil wedged")
 }
 
 test "the sound can be turned off, and stays off after a reload" {
