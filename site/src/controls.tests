@@ -1,5 +1,9 @@
 import test_tabs { BoundingBox, BrowserTab, TestColor, css, wait }
-import ./picture/camera { Camera }
+import ./rules/patches { patch_count }
+import ./room/day { Spot }
+import ./room/geometry { Point }
+import ./room/sunshine { spot_of }
+import ./picture/camera { Camera, magnification }
 import ./helpers {
   color, is_cat, is_shivering, is_slat, is_sunlit, open_level_room, open_room, point_at, press_at,
 }
@@ -224,6 +228,42 @@ test "on a laptop, the controls are clear of the telephone, and all in the windo
   expect controls.size == 11 and controls.all(box => box.y + box.height <= F64(height))
   tab.click("Wedge")
   expect tab.is_visible("1 pencil wedged")
+}
+
+// The window's pixels that show a thing on the floor, which reaches this far from its foot.
+fn box_at(stage: BoundingBox, camera: Camera, spot: Spot, low: Point, high: Point) -> BoundingBox {
+  (foot, scale) = (camera.on_floor(spot.x, spot.depth), magnification(spot.depth))
+  corner = camera.origin() + point(foot.x + low.x * scale, -foot.y - high.y * scale) * camera.zoom()
+  size = (high - low) * (scale * camera.zoom())
+  BoundingBox { x: stage.x + corner.x, y: stage.y + corner.y, width: size.x, height: size.y }
+}
+
+// What runs off the canvas and under the controls is hidden by them too.
+test "in any window from 1100 wide, nothing covers the telephone or the cat, wherever it goes" {
+  set_time_limit(120s)
+  tab = open_room()
+  is_hinting = each(false, true)
+  if is_hinting { tab.press_in("Peek", "enter") }
+  for width in [1100, 1279, 1280, 1366, 1536, 2560] {
+    for height in [280, 520, 650, 758, 767, 768, 882, 1100, 1440] {
+      tab.resize(width, height)
+      (stage, parts) = (tab.bounding_box(css("canvas")), covers(tab))
+      expect parts.size == if is_hinting { 2 } else { 1 }
+      for patch in 0..patch_count {
+        spot = spot_of(patch)
+        camera = Camera { width: stage.width, height: stage.height, follows_x: spot.x }
+        table = Spot { x: 490.0, depth: 70.0 }
+        telephone = box_at(stage, camera, table, point(-42.0, 150.0), point(42.0, 207.0))
+
+        // No pose reaches further than this, facing either way.
+        cat = box_at(stage, camera, spot, point(-135.0, -10.0), point(135.0, 140.0))
+        expect not parts.any(part => part.overlaps(telephone) or part.overlaps(cat))
+        if width > height {
+          expect telephone.x + telephone.width <= stage.x + stage.width
+        }
+      }
+    }
+  }
 }
 
 test "the sound can be turned off, and stays off after a reload" {
