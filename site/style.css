@@ -8,6 +8,7 @@
   --dim-cream: #cfd2c2;
   --sun: #ffc46b;
   --night: #17262a;
+  --side-width: 19rem;
 }
 
 body { margin: 0 }
@@ -99,10 +100,10 @@ small { color: var(--dim-cream); font-size: 0.8rem; font-variant-numeric: tabula
   .buttons button { min-height: 2.25rem; padding-inline: 0.3rem }
 }
 
-/* On a small screen that's on its side, both go beside the room, if that leaves it wide enough.
+/* In a window that's wider than it's tall, both go beside the room, if that leaves it wide enough.
    These limits are in rem, since the controls grow with the reader's font. */
 @media (orientation: landscape) and (min-width: 34rem) {
-  main { grid-template: "stage header" auto "stage controls" minmax(0, 1fr) / minmax(0, 1fr) 19rem }
+  main { grid-template: "stage header" auto "stage controls" minmax(0, 1fr) / minmax(0, 1fr) var(--side-width) }
   header { padding-top: 1rem }
   .controls { align-content: start; overflow-y: auto }
   .buttons > button { flex-basis: 30% }
@@ -114,20 +115,23 @@ small { color: var(--dim-cream); font-size: 0.8rem; font-variant-numeric: tabula
   .tries li { display: flex }
 }
 
-/* With enough width, the room fills the window and they hang on its wall. */
-@media (min-width: 68.75rem) and (min-aspect-ratio: 29 / 20) {
-  main { grid-template: "stage" minmax(0, 1fr) / minmax(0, 1fr) }
+/* From this width up the telephone is always in the picture, and a taller canvas would crop it. */
+@media (orientation: landscape) and (min-width: 1100px) {
+  canvas { align-self: center; max-height: calc((100vw - var(--side-width)) * 3 / 4) }
+}
 
-  header, .controls { grid-area: stage; align-self: start; z-index: 1; width: 16.5rem; margin: 4vh 1.4vw }
-  header { padding: 0 0 0 0.6rem; pointer-events: none }
+/* Where the wall has room for the controls above the telephone, the room fills the window and they
+   hang on it. The cat never reaches that high. */
+@media (min-width: 80rem) and (min-height: 48rem) and (min-aspect-ratio: 29 / 20) {
+  main { grid-template: "stage" minmax(0, 1fr) / minmax(0, 1fr) }
+  canvas { max-height: none }
+
+  header, .controls { grid-area: stage; align-self: start; z-index: 1; margin: 4vh 1.4vw }
+  header { width: 16.5rem; padding: 0 0 0 0.6rem; pointer-events: none }
   h1 { font-size: 2.3rem }
 
   .controls { justify-self: end; gap: 0.8rem; padding: 0.9rem; border-radius: 0.8rem; background: #0f1c1fa8 }
-  .sliders { grid-template-columns: 1fr }
-}
 
-/* Where the wall is wide enough, the controls spread out, so that they end above the telephone. */
-@media (min-width: 84rem) and (min-aspect-ratio: 29 / 20) {
-  .controls { width: 20rem }
-  .sliders { grid-template-columns: 1fr 1fr }
+  /* The telephone is 48% of the way down. If a font makes the controls too tall, they scroll. */
+  .controls { width: 20rem; max-height: 43.5vh }
 }

@@ -135,8 +135,8 @@ test "on half of a phone's screen, the room keeps the whole width" {
 test "in a window of any shape, the blinds are big enough to play with, and no control covers them" {
   set_time_limit(120s)
   tab = open_room()
-  height = each(280, 350, 480, 600, 758, 926)
-  for width in [300, 320, 400, 480, 540, 560, 700, 900, 1099, 1100, 1344, 1600] {
+  height = each(280, 350, 480, 600, 758, 882, 926)
+  for width in [300, 320, 400, 480, 540, 560, 700, 900, 1099, 1100, 1280, 1344, 1600] {
     tab.resize(width, height)
     stage = tab.bounding_box(css("canvas"))
     camera = Camera { width: stage.width, height: stage.height }
