@@ -1,5 +1,5 @@
 import test_tabs { BrowserTab, becomes_true, css, wait }
-import ./helpers { is_cat, open_level_room, open_room, point_at, press_at, ticked }
+import ./helpers { haul, is_cat, news, open_level_room, open_room, point_at, press_at, ticked }
 
 with test_tabs
 
@@ -168,4 +168,35 @@ test "a pencil that takes Peek's place lures the cat, and isn't a press and hold
   expect becomes_true(4s, () => tab.is_visible("The cat is off to a better patch."))
   wait(2s)
   expect is_cat(tab, -131.0, 320.0) and gauge(tab) > 30 and ticked(tab) == ["Prop", "Tap", "Lure"]
+}
+
+test "Peek or Wedge alone lures the cat" {
+  set_time_limit(120s)
+  tab = open_level_room(100)
+  tab.click(each("Peek", "Wedge"))
+  expect becomes_true(4s, () => news(tab) == "The cat is getting up.")
+    and not ticked(tab).has("Lure")
+  expect becomes_true(1s, () => news(tab) == "The cat is off to a better patch.")
+  expect ticked(tab).has("Lure")
+}
+
+test "letting the blinds down during a walk isn't a lure, but the next walk to the pencil's light is" {
+  set_time_limit(120s)
+  tab = open_level_room(100)
+  tab.type("Time", "0")
+  press_at(tab, 170.0, -9.0)
+  point_at(tab, 180.0, 405.0)
+  tab.pointer_up()
+  tab.type("Time", "52")
+  haul(tab)
+  expect becomes_true(4s, () => news(tab) == "The cat is off to a better patch.")
+  tab.click("Let down")
+  expect becomes_true(2s, () => news(tab) != "The cat is off to a better patch.")
+  expect becomes_true(4s, () => news(tab) == "The cat is getting up.")
+  expect is_cat(tab, 51.2, 140.0) and not ticked(tab).has("Lure")
+
+  expect becomes_true(1s, () => news(tab) == "The cat is off to a better patch.")
+  expect ticked(tab).has("Lure")
+  wait(4s)
+  expect is_cat(tab, 160.0, 500.0)
 }

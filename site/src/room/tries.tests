@@ -156,3 +156,18 @@ test "a cat that's off to the light under the rail hasn't been lured by a pencil
   play(edit room, edit tries, 40)
   expect room.mood() == :walking and room.cat.spot().x < 66.0 and not tries.is_done(:lure)
 }
+
+// At eight o'clock the pencil's light lands beyond the last row.
+test "a cat that's off to the light past a moving finger hasn't been lured by a pencil elsewhere" {
+  var room = dark_room(), tries = Tries()
+  expect room.pick_up_pencil(0, Point {})
+  room.drop_pencil(0, nearest_wedge(21, 180.0))
+  room.set_hour(8.0)
+  room.put_finger(1, point(-100.0, 100.0))
+  for frame in 0..38 {
+    room.move_finger(1, point(-100.0 + 20.0 * F64(frame % 2), 82.0))
+    play(edit room, edit tries, 1)
+  }
+
+  expect room.mood() == :walking and not tries.is_done(:peek) and not tries.is_done(:lure)
+}
