@@ -1,7 +1,8 @@
 import ../rules/blinds { station_count }
 import ../rules/column { slat_count }
+import ./cord { Side }
 import ./geometry { Point, point }
-import ./pencil { dark_room, nearest_wedge }
+import ./pencil { dark_room, nearest_wedge, wedge_under }
 import ./room { patch_at }
 
 // Lets time pass a frame at a time, as the page does.
@@ -170,4 +171,53 @@ test "a cat that's off to the light past a moving finger hasn't been lured by a 
   }
 
   expect room.mood() == :walking and not tries.is_done(:peek) and not tries.is_done(:lure)
+}
+
+type Percent = Int where 0 <= it <= 60
+type Afterthought = let_down | haul | flip | peek | wedge | unwedge | strum
+type Afterthoughts = List<Afterthought> where it.size <= 4
+
+fn act_on(edit room: Room, what: Afterthought) {
+  match what {
+    :let_down => haul(edit room, 0, 0)
+    :haul => haul(edit room, 2, 2)
+    :flip => room.wand.flip()
+    :peek => room.toggle_peephole()
+    :wedge => room.wedge_peephole()
+    :unwedge => room.unwedge()
+    :strum => room.strum()
+  }
+}
+
+test "a lure goes by where the cat sets off for, and nothing that's done on the way counts" (
+  percent_up: Percent,
+  place: Place,
+  afterthoughts: Afterthoughts,
+) {
+  set_time_limit(120s)
+  var room = dark_room(), tries = Tries()
+  expect room.pick_up_pencil(0, Point {})
+  room.drop_pencil(0, wedge_under(place.point(), room.slats))
+  for side in Side.all { room.pull_cord(side, F64(percent_up) / 100.0) }
+  while room.mood() != :walking {
+    if room.seconds() > 6.0 { return }
+    expect not tries.is_done(:lure)
+    play(edit room, edit tries, 1)
+  }
+
+  // From 15% up, more than a tenth of the glass is uncovered.
+  (goal, is_lured) = (sunshine.spot_of(room.cat.choice.patch), tries.is_done(:lure))
+  light = room.sun().landing(room.stance(0).middle)
+  if is_lured {
+    expect percent_up < 15 and (light.depth - goal.depth).abs() <= 100.0
+  }
+
+  if percent_up == 0 { expect is_lured }
+
+  // These are over before the cat could set off again.
+  for what in afterthoughts {
+    act_on(edit room, what)
+    play(edit room, edit tries, 4)
+    expect tries.is_done(:lure) == is_lured
+  }
 }
