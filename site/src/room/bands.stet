@@ -50,9 +50,15 @@ fn level(column: Column, slat: Int) -> F64 {
 
 // The strips of glass that nothing covers, from the bottom up. `twists` has one for each slat.
 pub fn openings(blinds: Blinds, twists: [F64]) -> List<Band> {
-  rail = rail_band(blinds, twists[0])
-  var found: List<Band> = [gap(List.filled(station_count, glass_bottom), rail.low)]
-  var below = rail.high
+  under_rail = gap(List.filled(station_count, glass_bottom), rail_band(blinds, twists[0]).low)
+  var found = gaps(blinds, twists)
+  found.insert(0, under_rail)
+  found.filter(band => not band.is_closed())
+}
+
+// The strip under each slat and the one over the last, whether or not they're closed.
+pub fn gaps(blinds: Blinds, twists: [F64]) -> List<Band> {
+  var found = List<Band>(), below = rail_band(blinds, twists[0]).high
   for slat in 0..slat_count {
     face = slat_band(blinds, slat, twists[slat])
     found.push(gap(below, face.low))
@@ -60,7 +66,7 @@ pub fn openings(blinds: Blinds, twists: [F64]) -> List<Band> {
   }
 
   found.push(gap(below, List.filled(station_count, head_rail_bottom)))
-  found.filter(band => not band.is_closed())
+  found
 }
 
 // A slat can be pushed up behind the head rail, which then hides the top of the gap under it.

@@ -241,6 +241,7 @@ pub fn Cat.call_to(edit self, patch: Patch) {
   @disturb()
 }
 
+pub fn Cat.is_walking(self) -> Bool { @activity is :walking(_, _) }
 pub fn Cat.is_coming_over(self) -> Bool { @activity is :walking(_, true) }
 
 pub fn Cat.mood(self, is_daytime: Bool) -> Mood {

@@ -23,7 +23,7 @@ pub type Finger {
   tremor: F64,
 
   // The finger is above this many slats.
-  gap: Int,
+  pub readonly gap: Int,
 
   // How many slats it has run past. Those that are hauled past it while it keeps still don't count.
   pub readonly strummed: Int = 0,

@@ -9,6 +9,7 @@ import ./cord { Cord, Side }
 import ./day { Sun }
 import ./finger { Finger, tap }
 import ./geometry { Point, head_y, mix, point }
+import ./lure { is_lure }
 import ./noise { Noise, rail_noises, wand_noises }
 import ./pencil { Stance, nearest_wedge, spot_between, stance_of }
 import ./pose { Figure }
@@ -46,6 +47,9 @@ pub type Room {
   // The most slats that one finger has run past.
   pub readonly longest_strum: Int = 0,
 
+  // Whether the cat has ever set off for a peephole in the dark.
+  pub readonly has_lured_cat: Bool = false,
+
   // How far the neighbor is peeking back, from 0 to 1.
   pub readonly suspicion: F64 = 0.0,
 
@@ -70,6 +74,9 @@ pub type Room {
 
   // Only a pat and time change the paw print.
   claim every method except [advance, step, pat_floor] { @cat.paw_print == old @cat.paw_print }
+
+  // Only time can make a lure.
+  claim every method except [advance, step] { @has_lured_cat == old @has_lured_cat }
 
   // No slat passes through a wedged pencil, and none is left where it should have popped out.
   claim are_clear_of(@slats.blinds, @pencils.wedges())
@@ -243,6 +250,11 @@ fn Room.step(edit self) {
   claim @slats.blinds.right().rail == @cord(:right).rail()
   claim has_stepped(old @pencils, @pencils, @cord(:left).rail(), @cord(:right).rail())
 
+  // A lure is judged at the step at which the cat sets off, and at no other.
+  claim @has_lured_cat
+    == (old @has_lured_cat or (@cat.is_walking() and not (old @cat).is_walking() and is_lure(self)))
+
+  was_walking = @cat.is_walking()
   if @clock_pause > 0 { @clock_pause -= 1 } else { @hour = day.later(@hour, step_seconds) }
   @step_tackle()
   presses = @step_fingers()
@@ -254,6 +266,7 @@ fn Room.step(edit self) {
 
   @steps_taken += 1
   @figure.follow(@cat, @mood(), step_seconds)
+  if @cat.is_walking() and not was_walking and is_lure(self) { @has_lured_cat = true }
 }
 
 fn Room.step_tackle(edit self) {

@@ -1,8 +1,5 @@
 // The things to try, which teach the page. Each is ticked off once it has been seen to happen.
-import ../rules/blinds { Blinds }
-import ./bands { openings, openness }
 import ./room { Room }
-import ./sunshine
 
 pub table Try | words: Str {
   strum       | "Run a finger down the slats"
@@ -40,19 +37,7 @@ fn is_happening(thing: Try, room: Room) -> Bool {
     :haul => (room.cord(:left).pull - room.cord(:right).pull).abs() >= 0.3
     :twist => room.wand.twist >= 0.9
     :melt => room.mood() == :basking
-    :lure => is_lured(room)
+    :lure => room.has_lured_cat
     :stroke => room.mood() == :purring
   }
-}
-
-// The cat is crossing a dark room, to a patch that owes most of its sun to the bend in the slats.
-fn is_lured(room: Room) -> Bool {
-  has_pencils = room.pencils.wedged_count() > 0
-  if not (room.is_peeking() or has_pencils) or room.mood() != :walking { return false }
-  straight = Blinds.straight(room.cord(:left).rail(), room.cord(:right).rail())
-  unbent = openings(straight, room.wand.twists)
-
-  // A few pencils let in a lot of light between them, which mustn't count against the dark.
-  is_dark = openness(if has_pencils { unbent } else { room.openings() }) < 0.1
-  is_dark and room.cat.sunshine > 2 * sunshine.measure(room.sun(), unbent)[room.cat.choice.patch]
 }

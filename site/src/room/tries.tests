@@ -4,6 +4,7 @@ import ./cord { Side }
 import ./geometry { Point, point }
 import ./pencil { dark_room, nearest_wedge, wedge_under }
 import ./room { patch_at }
+import ./sunshine
 
 // Lets time pass a frame at a time, as the page does.
 fn play(edit room: Room, edit tries: Tries, frames: Int) {
