@@ -9,7 +9,7 @@ import ./cat_face { head_outline, head_stance, rim_width }
 // A touch can miss the fur by this many pixels.
 const margin_pixels = 3.0
 
-// This is less than half the width of the tail.
+// A finger's way is searched in steps this long, which is less than half the width of the tail.
 const search_step = 6.0
 
 // A shape on the plane of the wall, with all that's within `margin` of it.
@@ -28,8 +28,8 @@ pub fn CatOutline.new(camera: Camera, room: Room) -> CatOutline {
   (middle, tilt) = head_stance(room.figure)
   body = placed(body_shape(room.figure, room.seconds()), foot, scale, 0.0)
   head = placed(Path2D(head_outline), foot + middle * scale, scale, tilt)
-  rim = rim_width / 2.0 * scale
-  CatOutline { pen, parts: [Part { shape: body, margin }, Part { shape: head, margin: margin + rim }] }
+  past_rim = margin + rim_width / 2.0 * scale
+  CatOutline { pen, parts: [Part { shape: body, margin }, Part { shape: head, margin: past_rim }] }
 }
 
 fn placed(shape: Path2D, origin: Point, scale: F64, turn: F64) -> Path2D {
@@ -47,8 +47,8 @@ pub fn CatOutline.has(self, at: Point) -> Bool {
   })
 }
 
-// The last of the fur that's passed on the way between two points. This leaves out the margin, which
-// takes far longer to test.
+// The last of the fur that's passed on the way between two points. This leaves out the margin,
+// which takes far longer to test.
 pub fn CatOutline.last_fur(self, from: Point, to: Point) -> Point? {
   steps = ((to - from).length() / search_step).ceil().to_int_clamped()
   for step in reverse 1..steps {
