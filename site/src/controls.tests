@@ -3,9 +3,10 @@ import ./rules/patches { patch_count }
 import ./room/day { Spot }
 import ./room/geometry { Point }
 import ./room/sunshine { spot_of }
-import ./picture/camera { Camera, magnification }
+import ./picture/camera { Camera }
 import ./helpers {
-  color, is_cat, is_shivering, is_slat, is_sunlit, open_level_room, open_room, point_at, press_at,
+  camera_of, floor_pixel, wall_pixel, color, is_cat, is_shivering, is_slat, is_sunlit,
+  open_level_room, open_room, point_at, press_at,
 }
 
 with test_tabs
@@ -132,6 +133,13 @@ test "on half of a phone's screen, the room keeps the whole width" {
   expect tab.bounding_box(css("canvas")).width >= 340.0
 }
 
+// The part of the window from one pixel of the canvas to another, which is below it and to its
+// right.
+fn box_between(stage: BoundingBox, from: Point, to: Point) -> BoundingBox {
+  size = to - from
+  BoundingBox { x: stage.x + from.x, y: stage.y + from.y, width: size.x, height: size.y }
+}
+
 test "in a window of any shape, the blinds are big enough to play with, and no control covers them" {
   set_time_limit(120s)
   tab = open_room()
@@ -139,17 +147,12 @@ test "in a window of any shape, the blinds are big enough to play with, and no c
   for width in [300, 320, 400, 480, 540, 560, 700, 900, 1099, 1100, 1280, 1344, 1600] {
     tab.resize(width, height)
     stage = tab.bounding_box(css("canvas"))
-    camera = Camera { width: stage.width, height: stage.height }
+    camera = camera_of(stage)
     expect 540.0 * camera.zoom() >= 160.0 and not tab.overflows_horizontally(css("html"))
 
     // This takes in the window and both tassels.
-    blinds = BoundingBox {
-      x: stage.x + camera.origin().x - 300.0 * camera.zoom(),
-      y: stage.y + camera.origin().y - 450.0 * camera.zoom(),
-      width: 600.0 * camera.zoom(),
-      height: 480.0 * camera.zoom(),
-    }
-
+    (from, to) = (wall_pixel(camera, point(-300.0, 450.0)), wall_pixel(camera, point(300.0, -30.0)))
+    blinds = box_between(stage, from, to)
     expect not blinds.overlaps(tab.bounding_box(css(".controls")))
   }
 }
@@ -230,12 +233,9 @@ test "on a laptop, the controls are clear of the telephone, and all in the windo
   expect tab.is_visible("1 pencil wedged")
 }
 
-// The window's pixels that show a thing on the floor, which reaches this far from its foot.
-fn box_at(stage: BoundingBox, camera: Camera, spot: Spot, low: Point, high: Point) -> BoundingBox {
-  (foot, scale) = (camera.on_floor(spot.x, spot.depth), magnification(spot.depth))
-  corner = camera.origin() + point(foot.x + low.x * scale, -foot.y - high.y * scale) * camera.zoom()
-  size = (high - low) * (scale * camera.zoom())
-  BoundingBox { x: stage.x + corner.x, y: stage.y + corner.y, width: size.x, height: size.y }
+// The part of the window that shows a thing on the floor, whose corners are this far from its foot.
+fn box_at(stage: BoundingBox, camera: Camera, spot: Spot, from: Point, to: Point) -> BoundingBox {
+  box_between(stage, floor_pixel(camera, spot, offset: from), floor_pixel(camera, spot, offset: to))
 }
 
 // What runs off the canvas and under the controls is hidden by them too.
@@ -251,12 +251,12 @@ test "in any window from 1100 wide, nothing covers the telephone or the cat, whe
       expect parts.size == if is_hinting { 2 } else { 1 }
       for patch in 0..patch_count {
         spot = spot_of(patch)
-        camera = Camera { width: stage.width, height: stage.height, follows_x: spot.x }
+        camera = camera_of(stage, cat_x: spot.x)
         table = Spot { x: 490.0, depth: 70.0 }
-        telephone = box_at(stage, camera, table, point(-42.0, 150.0), point(42.0, 207.0))
+        telephone = box_at(stage, camera, table, point(-42.0, 207.0), point(42.0, 150.0))
 
         // No pose reaches further than this, facing either way.
-        cat = box_at(stage, camera, spot, point(-135.0, -10.0), point(135.0, 140.0))
+        cat = box_at(stage, camera, spot, point(-135.0, 140.0), point(135.0, -10.0))
         expect not parts.any(part => part.overlaps(telephone) or part.overlaps(cat))
         if width > height {
           expect telephone.x + telephone.width <= stage.x + stage.width

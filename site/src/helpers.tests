@@ -1,5 +1,8 @@
 // Helpers for the page tests, which name places on the canvas in the room's own millimeters.
-import test_tabs { BrowserTab, TestColor, css, open_blank_tab, wait }
+import test_tabs { BoundingBox, BrowserTab, TestColor, css, open_blank_tab, wait }
+import ./picture/camera { Camera, magnification }
+import ./room/day { Spot }
+import ./room/geometry { Point, point }
 
 pub const canvas = css("canvas")
 
@@ -29,6 +32,21 @@ pub fn open_level_room(twist: Int) -> BrowserTab {
   tab
 }
 
+// The page's camera for a canvas of any size, once the view has caught up with a cat at `cat_x`.
+pub fn camera_of(stage: BoundingBox, cat_x: F64 = 0.0) -> Camera {
+  Camera { width: stage.width, height: stage.height, follows_x: cat_x }
+}
+
+// The pixel of the canvas that shows a point on the wall.
+pub fn wall_pixel(camera: Camera, at: Point) -> Point {
+  camera.origin() + point(at.x, -at.y) * camera.zoom()
+}
+
+// The pixel of the canvas that shows a spot on the floor, or is `offset` from a thing's foot there.
+pub fn floor_pixel(camera: Camera, spot: Spot, offset: Point = Point {}) -> Point {
+  wall_pixel(camera, camera.on_floor(spot.x, spot.depth) + offset * magnification(spot.depth))
+}
+
 pub fn color(tab: BrowserTab, x: F64, y: F64) -> TestColor {
   tab.color_at(canvas, 750.0 + x, 520.0 - y)
 }
@@ -55,16 +73,24 @@ pub fn is_shivering(tab: BrowserTab, x: F64, y: F64) -> Bool {
   }
 }
 
-// Whether the sun falls on the floor here. The eye is 385 above the floor, and 1400 from the wall.
-pub fn is_sunlit(tab: BrowserTab, x: F64, depth: F64) -> Bool {
+// Where a point that's `height` above the floor appears on the wall, while the view hasn't slid.
+// The eye is 385 above the floor, and 1400 from the wall. This is worked out by hand, so that it
+// can catch a slip in Camera.
+pub fn in_perspective(x: F64, depth: F64, height: F64 = 0.0) -> Point {
   scale = 1400.0 / (1400.0 - depth)
-  color(tab, x * scale, 280.0 - 385.0 * scale).g > 120
+  point(x * scale, 280.0 - (385.0 - height) * scale)
+}
+
+// Whether the sun falls on the floor here.
+pub fn is_sunlit(tab: BrowserTab, x: F64, depth: F64) -> Bool {
+  at = in_perspective(x, depth)
+  color(tab, at.x, at.y).g > 120
 }
 
 // Whether the cat is lying here. Its fur is much bluer than the floor, in sun or shade.
 pub fn is_cat(tab: BrowserTab, x: F64, depth: F64) -> Bool {
-  scale = 1400.0 / (1400.0 - depth)
-  found = color(tab, x * scale, 280.0 - 367.0 * scale)
+  at = in_perspective(x, depth, height: 18.0)
+  found = color(tab, at.x, at.y)
   found.b * 100 > found.r * 70
 }
 

@@ -1,6 +1,9 @@
 // These read back what no control reports: parts of the picture, and the pace of the frame loop.
 import test_tabs { BrowserTab, css, wait }
-import ./helpers { canvas, color, is_sunlit, open_room, paint_of, point_at, press_at, wedged_news }
+import ./helpers {
+  camera_of, canvas, color, is_sunlit, open_room, paint_of, point_at, press_at, wall_pixel,
+  wedged_news,
+}
 import ./room/geometry { point }
 
 with test_tabs
@@ -150,16 +153,10 @@ test "on a phone, a tap on the wand counts though the finger slips a little" {
   expect tab.value("Twist") == "100"
 }
 
-// The pixel of the canvas that shows a place on the wall.
-fn pixel_of(tab: BrowserTab, at: Point) -> Point {
-  stage = tab.bounding_box(canvas)
-  camera = Camera { width: stage.width, height: stage.height }
-  camera.origin() + point(at.x, -at.y) * camera.zoom()
-}
-
 // Whether the slats part for a finger that goes to and fro by this many pixels.
 fn opens_peephole(tab: BrowserTab, pixels: F64) -> Bool {
-  (start, above) = (pixel_of(tab, point(60.0, 294.0)), pixel_of(tab, point(60.0, 308.0)))
+  camera = camera_of(tab.bounding_box(canvas))
+  (start, above) = (wall_pixel(camera, point(60.0, 294.0)), wall_pixel(camera, point(60.0, 308.0)))
   tab.finger_down(canvas, start.x, start.y)
   for turn in 1..=6 {
     tab.finger_move(canvas, start.x + F64(turn % 2) * pixels, start.y)
@@ -173,7 +170,7 @@ fn opens_peephole(tab: BrowserTab, pixels: F64) -> Bool {
 }
 
 fn tap_wand(tab: BrowserTab, slip: F64) {
-  start = pixel_of(tab, point(-214.0, 245.0))
+  start = wall_pixel(camera_of(tab.bounding_box(canvas)), point(-214.0, 245.0))
   tab.finger_down(canvas, start.x, start.y)
   tab.finger_move(canvas, start.x, start.y - slip)
   tab.finger_up()
@@ -199,12 +196,13 @@ test "on the smallest phone, each pencil is seen and picked up by a clumsy touch
   for cord in ["Left cord", "Right cord"] { tab.type(cord, "0") }
   wait(1s)
   expect not tab.bounding_box(canvas).overlaps(tab.bounding_box(css(".controls")))
+  camera = camera_of(tab.bounding_box(canvas))
   touches = [
     ("red", -170.0, point(-14.0, -12.0)), ("yellow", 0.0, point(0.0, 14.0)),
     ("blue", 170.0, point(20.0, -12.0)),
   ]
   for (paint, x, miss) in touches {
-    (start, end) = (pixel_of(tab, point(x, -9.0)), pixel_of(tab, point(x, 313.5)))
+    (start, end) = (wall_pixel(camera, point(x, -9.0)), wall_pixel(camera, point(x, 313.5)))
     expect [-4.0, 4.0].all(step => paint_of(tab.color_at(canvas, start.x + step, start.y)) == paint)
     tab.finger_down(canvas, start.x + miss.x, start.y + miss.y)
     tab.finger_move(canvas, end.x, end.y)

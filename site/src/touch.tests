@@ -1,9 +1,11 @@
 // Presses on and around the cat. A pixel is counted from the window's top left, and rows and places
 // from 1.
 import math { tau }
-import test_tabs { BrowserTab, TestColor, becomes_true, wait }
-import ./helpers { canvas, haul, is_cat, is_pad, news, open_room, paint_of, ticked, wedged_news }
-import ./picture/camera { Camera, magnification }
+import test_tabs { BoundingBox, BrowserTab, TestColor, becomes_true, wait }
+import ./helpers {
+  camera_of, canvas, floor_pixel, haul, is_cat, is_pad, news, open_room, paint_of, ticked,
+  wedged_news,
+}
 import ./room/cat { Mood }
 import ./room/day { Spot }
 import ./room/geometry { Point, point }
@@ -17,8 +19,10 @@ table Screen | width: Int | height: Int {
   phone      | 320        | 568
 }
 
-// A tab whose canvas has its top left at `corner`. The phone is touched, and the rest are clicked.
-data Visit { tab: BrowserTab, screen: Screen, corner: Point, size: Point }
+// A tab, and where its canvas is. The phone is touched, and the desktop is clicked.
+data Visit { tab: BrowserTab, screen: Screen, stage: BoundingBox }
+
+fn Visit.corner(self) -> Point { point(@stage.x, @stage.y) }
 
 // Both cords are down and the slats are shut, at one o'clock. The cat is on row 3, place 7.
 fn visit_dark_room(screen: Screen) -> Visit {
@@ -30,14 +34,13 @@ fn visit_dark_room(screen: Screen) -> Visit {
 
   wait(2s)
   tab.type("Time", "52")
-  stage = tab.bounding_box(canvas)
-  Visit { tab, screen, corner: point(stage.x, stage.y), size: point(stage.width, stage.height) }
+  Visit { tab, screen, stage: tab.bounding_box(canvas) }
 }
 
 // Presses the first pixel, goes through the others, and lets go.
 fn Visit.trace(self, pixels: [Point]) {
   for index, pixel in pixels {
-    at = pixel - @corner
+    at = pixel - @corner()
     match (@screen, index) {
       (:phone, 0) => @tab.finger_down(canvas, at.x, at.y)
       (:phone, _) => @tab.finger_move(canvas, at.x, at.y)
@@ -54,7 +57,7 @@ fn Visit.trace(self, pixels: [Point]) {
 fn Visit.tap(self, pixel: Point) { @trace([pixel]) }
 
 fn Visit.color(self, pixel: Point) -> TestColor {
-  @tab.color_at(canvas, pixel.x - @corner.x, pixel.y - @corner.y)
+  @tab.color_at(canvas, pixel.x - @stage.x, pixel.y - @stage.y)
 }
 
 // Whether the next frame has a paw print here.
@@ -72,13 +75,11 @@ fn Visit.has_ticked_stroke(self) -> Bool {
 }
 
 // The pixel that's `offset` from a spot on the floor, once the view has caught up with the cat.
-fn Visit.pixel_of(self, spot: Spot, cat: Spot, offset: Point = Point {}) -> Point {
-  camera = Camera { width: @size.x, height: @size.y, follows_x: cat.x }
-  at = camera.on_floor(spot.x, spot.depth) + offset * magnification(spot.depth)
-  @corner + camera.origin() + point(at.x, -at.y) * camera.zoom()
+fn Visit.pixel_at(self, spot: Spot, cat: Spot, offset: Point = Point {}) -> Point {
+  @corner() + floor_pixel(camera_of(@stage, cat_x: cat.x), spot, offset: offset)
 }
 
-fn middle_of(row: Int, place: Int) -> Spot { spot_of(patch_at(row, place)) }
+fn spot_at(row: Int, place: Int) -> Spot { spot_of(patch_at(row, place)) }
 
 test "a tap on the bare floor beside the cat leaves a print, and doesn't stroke it" {
   set_time_limit(120s)
@@ -86,7 +87,7 @@ test "a tap on the bare floor beside the cat leaves a print, and doesn't stroke 
   visit = visit_dark_room(screen)
   wait(5s)
   visit.tap(pixel)
-  expect visit.shows_print(visit.pixel_of(middle_of(3, 8), middle_of(3, 7)))
+  expect visit.shows_print(visit.pixel_at(spot_at(3, 8), spot_at(3, 7)))
   expect not visit.is_purring() and not visit.has_ticked_stroke()
 }
 
@@ -170,7 +171,7 @@ table Posture | hour: Str | ear: Point          | front_paw: Point  | tail: Poin
 test "a tap on an ear, a front paw or the tail makes the cat purr, and leaves no print" {
   set_time_limit(120s)
   (visit, posture) = (visit_dark_room(each(Screen.desktop, :phone)), each(Posture.all))
-  cat = if posture == :facing_left { middle_of(3, 4) } else { middle_of(3, 7) }
+  cat = if posture == :facing_left { spot_at(3, 4) } else { spot_at(3, 7) }
   if posture == :facing_left {
     visit.tab.press_in("Peek", "enter")
     for _ in 0..3 { visit.tab.press("left") }
@@ -180,13 +181,13 @@ test "a tap on an ear, a front paw or the tail makes the cat purr, and leaves no
   }
 
   // A print behind the cat would be too faint to find, but it would take the place of this one.
-  print = visit.pixel_of(middle_of(5, 6), cat)
+  print = visit.pixel_at(spot_at(5, 6), cat)
   for part in [posture.ear, posture.front_paw, posture.tail] {
     visit.tab.type("Time", posture.hour)
     visit.tap(print)
     wait(3500ms)
     expect not visit.is_purring()
-    visit.tap(visit.pixel_of(cat, cat, offset: part))
+    visit.tap(visit.pixel_at(cat, cat, offset: part))
     expect visit.is_purring() and visit.shows_print(print)
   }
 }
@@ -223,7 +224,7 @@ fn Visit.pose_cat(self, mood: Mood) -> Spot {
   if mood == :basking {
     for cord in ["Left cord", "Right cord"] { @tab.type(cord, "100") }
     wait(4s)
-    return middle_of(3, 7)
+    return spot_at(3, 7)
   }
 
   @tab.press_in("Peek", "enter")
@@ -238,7 +239,7 @@ fn Visit.pose_cat(self, mood: Mood) -> Spot {
     wait(if mood == :walking { 1s } else { 500ms })
   }
 
-  middle_of(5, 6)
+  spot_at(5, 6)
 }
 
 // A tap takes a test half a second, so it can only try a few of the pixels that it finds.
@@ -268,8 +269,8 @@ test "in any pose, a tap on fur pats nothing, and one over 4 pixels from it stro
   cat = visit.pose_cat(mood)
   visit.dim()
   from =
-    visit.pixel_of(cat, cat, offset: point(-170.0, if mood == :basking { 84.0 } else { 136.0 }))
-  to = visit.pixel_of(cat, cat, offset: point(170.0, -24.0))
+    visit.pixel_at(cat, cat, offset: point(-170.0, if mood == :basking { 84.0 } else { 136.0 }))
+  to = visit.pixel_at(cat, cat, offset: point(170.0, -24.0))
   pixels = grid(from, to, if screen == :phone { 3.0 } else { 7.0 })
 
   // A whisker is too thin to pass for fur.
@@ -281,7 +282,7 @@ test "in any pose, a tap on fur pats nothing, and one over 4 pixels from it stro
   for pixel in some_of(floor, 12) { visit.tap(pixel) }
   expect not visit.is_purring()
 
-  print = visit.pixel_of(middle_of(1, 11), cat)
+  print = visit.pixel_at(spot_at(1, 11), cat)
   visit.tap(print)
   for pixel in tips_of(fur) { visit.tap(pixel) }
   expect visit.is_purring() == (mood is not :stretching | :walking)

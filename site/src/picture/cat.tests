@@ -1,5 +1,5 @@
 import test_tabs { BrowserTab, becomes_true, wait }
-import ../helpers { color, is_sunlit, open_level_room, point_at, press_at }
+import ../helpers { color, in_perspective, is_sunlit, open_level_room, point_at, press_at }
 
 with test_tabs
 
@@ -64,9 +64,9 @@ fn expect_cat_along_the_way(tab: BrowserTab, share: F64) {
 
   // The cat is at its narrowest as it turns round, when it covers about twenty of these points.
   expect xs.size > 10
-  scale = 1400.0 / (1400.0 - 320.0 - 90.0 * share)
-  expect (F64(xs.sum()) / F64(xs.size)).is_near((66.0 - 212.0 * share) * scale, 35.0)
-  expect F64(ys.min() else 0).is_near(280.0 - 385.0 * scale, 15.0)
+  foot = in_perspective(66.0 - 212.0 * share, 320.0 + 90.0 * share)
+  expect (F64(xs.sum()) / F64(xs.size)).is_near(foot.x, 35.0)
+  expect F64(ys.min() else 0).is_near(foot.y, 15.0)
 }
 
 test "the cat is drawn getting up where it lay, and then at each stage of its walk" {

@@ -1,19 +1,19 @@
 // Rows and places are counted from 1, as the ticket counts them.
 import test_tabs { BrowserTab, becomes_true, wait }
 import ../helpers {
-  canvas, color, haul, is_cat, is_pad, is_sunlit, news, open_level_room, open_room, point_at,
-  press_at,
+  canvas, color, floor_pixel, haul, in_perspective, is_cat, is_pad, is_sunlit, news,
+  open_level_room, open_room, point_at, press_at,
 }
 import ../room/geometry { Point }
+import ../room/room { patch_at }
 import ./camera { Camera }
 
 with test_tabs
 
-// Where the middle of a patch appears, while the eye is straight ahead of the window.
+// Where the middle of a patch appears on the wall. Its place on the floor is worked out by hand.
 fn middle_of(row: Int, place: Int) -> Point {
   depth = 50.0 + 90.0 * F64(row)
-  scale = 1400.0 / (1400.0 - depth)
-  point(F64(place - 6) * (40.0 + 0.08 * depth) * scale, 280.0 - 385.0 * scale)
+  in_perspective(F64(place - 6) * (40.0 + 0.08 * depth), depth)
 }
 
 fn tap(tab: BrowserTab, at: Point) {
@@ -122,16 +122,10 @@ test "a print on the cat's own patch shows through it" {
   expect color(tab, toe.x, toe.y).r > fur.r + 50
 }
 
-// The pixel of a phone's canvas that shows the middle of a patch, once the view has caught up.
-fn pixel_of(row: Int, place: Int, cat_x: F64) -> Point {
+// Touches a patch on the smallest phone, with a finger that slips by five pixels.
+fn expect_touch_to_print(tab: BrowserTab, row: Int, place: Int, cat_x: F64) {
   camera = Camera { width: 320.0, height: 288.0, follows_x: cat_x }
-  spot = spot_of((row - 1) * 11 + place - 1)
-  at = camera.on_floor(spot.x, spot.depth)
-  camera.origin() + point(at.x, -at.y) * camera.zoom()
-}
-
-// The finger slips by five pixels.
-fn expect_touch_to_print(tab: BrowserTab, pixel: Point) {
+  pixel = floor_pixel(camera, spot_of(patch_at(row, place)))
   expect not is_pad(tab.color_at(canvas, pixel.x, pixel.y))
   tab.finger_down(canvas, pixel.x, pixel.y)
   tab.finger_move(canvas, pixel.x - 3.0, pixel.y + 4.0)
@@ -149,7 +143,7 @@ test "on the smallest phone a touch pats its own patch, also when the view has s
   haul(tab)
   wait(2s)
   for (row, place) in [(5, 3), (4, 7), (2, 11), (1, 2)] {
-    expect_touch_to_print(tab, pixel_of(row, place, 65.6))
+    expect_touch_to_print(tab, row, place, 65.6)
   }
 
   tab.type("Time", "52")
@@ -157,6 +151,6 @@ test "on the smallest phone a touch pats its own patch, also when the view has s
   tab.type("Time", "0")
   wait(4s)
   for (row, place) in [(5, 2), (5, 6), (4, 2), (3, 9), (2, 6), (1, 11)] {
-    expect_touch_to_print(tab, pixel_of(row, place, -204.8))
+    expect_touch_to_print(tab, row, place, -204.8)
   }
 }
