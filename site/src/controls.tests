@@ -5,7 +5,7 @@ import ./room/geometry { Point }
 import ./room/sunshine { spot_of }
 import ./picture/camera { Camera }
 import ./helpers {
-  camera_of, floor_pixel, wall_pixel, color, is_cat, is_shivering, is_slat, is_sunlit,
+  is_fur, camera_of, floor_pixel, wall_pixel, color, is_cat, is_shivering, is_slat, is_sunlit,
   open_level_room, open_room, point_at, press_at,
 }
 
@@ -211,8 +211,8 @@ test "on a laptop, the cat lies down clear of the controls on the morning's fart
   for _ in 0..5 { tab.press("right") }
   wait(9s)
 
-  // This looks only in front of the floor, which is far less blue than the fur.
-  fur = pixels_of(tab, 0.72, 1.0, found => found.b > 50 and found.b * 100 > found.r * 80)
+  // This looks only in front of the floor, since the wall could pass for fur.
+  fur = pixels_of(tab, 0.72, 1.0, is_fur)
   expect fur.size > 20 and covers(tab).size == 2
   expect not covers(tab).any(cover => fur.any(pixel => pixel.overlaps(cover)))
 }

@@ -17,19 +17,28 @@ pub fn open_room(has_touch_screen: Bool = false) -> BrowserTab {
   tab
 }
 
-// Level blinds at one o'clock, when light from a height of y lands straight ahead, (y + 105) * 0.95
-// from the wall. They're set by moonlight, so the cat is still 66 to the right and 320 from the
-// wall. The canvas has twice the pixels, to show the far stripes.
-pub fn open_level_room(twist: Int) -> BrowserTab {
-  tab = open_room()
-  tab.resize(1500, 890, pixel_ratio: 2.0)
+// Lets both cords down at one o'clock, when light from a height of y lands straight ahead,
+// (y + 105) * 0.95 from the wall. The blinds are set by moonlight, so the cat is still where it
+// starts a visit: on row 3, place 7, which is 66 to the right and 320 from the wall.
+pub fn level_blinds(tab: BrowserTab, twist: Int) {
   tab.type("Time", "0")
   tab.type("Left cord", "0")
   tab.type("Twist", "{twist}")
   wait(2s)
   tab.type("Time", "52")
+}
+
+// The canvas has twice the pixels, to show the far stripes.
+pub fn open_level_room(twist: Int) -> BrowserTab {
+  tab = open_room()
+  tab.resize(1500, 890, pixel_ratio: 2.0)
+  level_blinds(tab, twist)
   wait(100ms)
   tab
+}
+
+pub fn haul(tab: BrowserTab, percent: Int = 40) {
+  for cord in ["Left cord", "Right cord"] { tab.type(cord, "{percent}") }
 }
 
 // The page's camera for a canvas of any size, once the view has caught up with a cat at `cat_x`.
@@ -87,11 +96,18 @@ pub fn is_sunlit(tab: BrowserTab, x: F64, depth: F64) -> Bool {
   color(tab, at.x, at.y).g > 120
 }
 
-// Whether the cat is lying here. Its fur is much bluer than the floor, in sun or shade.
+// Tells fur from floor, in sun or shade. Fur has over 70% as much blue as red, even in full sun.
+// The floor has that much only toward the picture's dim edges, where its blue is under 50.
+pub fn is_fur(found: TestColor) -> Bool { found.b > 50 and found.b * 100 > found.r * 70 }
+
+// At dusk, fur alone is this much bluer than it's green. That leaves out the cat's thoughts and the
+// blur at its edge, which pass for fur by day, so it suits a test that needs the exact outline.
+pub fn is_fur_at_dusk(found: TestColor) -> Bool { found.b >= found.g + 12 }
+
+// Whether the cat is lying here.
 pub fn is_cat(tab: BrowserTab, x: F64, depth: F64) -> Bool {
   at = in_perspective(x, depth, height: 18.0)
-  found = color(tab, at.x, at.y)
-  found.b * 100 > found.r * 70
+  is_fur(color(tab, at.x, at.y))
 }
 
 // The paint of the pencil whose middle is here, or "" if there's none. Nothing else is as vivid.
@@ -113,10 +129,6 @@ pub fn wedged_news(tab: BrowserTab) -> Text { tab.texts(css(".pencils [role=stat
 
 // Nothing else on the floor is the pale pink of a paw print.
 pub fn is_pad(found: TestColor) -> Bool { found.r > 140 and found.r > found.b > found.g }
-
-pub fn haul(tab: BrowserTab) {
-  for cord in ["Left cord", "Right cord"] { tab.type(cord, "40") }
-}
 
 pub fn news(tab: BrowserTab) -> Text { tab.texts(css(".news p")).join("") }
 

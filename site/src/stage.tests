@@ -1,8 +1,8 @@
 // These read back what no control reports: parts of the picture, and the pace of the frame loop.
 import test_tabs { BrowserTab, css, wait }
 import ./helpers {
-  camera_of, canvas, color, is_sunlit, open_room, paint_of, point_at, press_at, wall_pixel,
-  wedged_news,
+  haul, is_fur, camera_of, canvas, color, is_sunlit, open_room, paint_of, point_at, press_at,
+  wall_pixel, wedged_news,
 }
 import ./room/geometry { point }
 
@@ -19,8 +19,7 @@ test "crooked blinds throw their wedge of light on the side that's raised" {
 
 test "a cloud dims the floor under it, and not the rest" {
   tab = open_room()
-  tab.type("Left cord", "100")
-  tab.type("Right cord", "100")
+  haul(tab, percent: 100)
   wait(1s)
   tab.type("Time", "55")
   wait(100ms)
@@ -73,14 +72,13 @@ test "a narrow screen turns toward the cat" {
 
   // Seen from straight ahead, the cat's back would begin to the right of the middle.
   middle_y = tab.bounding_box(canvas).height / 2.0
-  found = tab.color_at(canvas, 358.0, middle_y + 75.0 + 185.0)
-  expect found.b * 100 > found.r * 70
+  expect is_fur(tab.color_at(canvas, 358.0, middle_y + 75.0 + 185.0))
 }
 
 // Uses every control and gesture in 1.2 seconds, and leaves the rail where it was.
 fn fiddle(tab: BrowserTab) {
   for button in ["Strum", "Wedge", "Unwedge", "Peek", "Sound", "Let down"] { tab.click(button) }
-  for cord in ["Left cord", "Right cord"] { tab.type(cord, "40") }
+  haul(tab)
   tab.type("Twist", "100")
   tab.type("Time", "52")
 
@@ -113,7 +111,7 @@ test "the cat waits two and a half seconds, at any frame rate and whatever the p
   // Under the moon, the blinds are shut and raised so that only the first row will get full sun.
   tab.type("Time", "0")
   tab.type("Twist", "100")
-  for cord in ["Left cord", "Right cord"] { tab.type(cord, "40") }
+  haul(tab)
   wait(1s)
   tab.set_frame_rate(frame_rate)
   wait(200ms)
@@ -193,7 +191,7 @@ test "on the smallest phone, each pencil is seen and picked up by a clumsy touch
   set_time_limit(120s)
   tab = open_room(has_touch_screen: true)
   tab.resize(320, 568)
-  for cord in ["Left cord", "Right cord"] { tab.type(cord, "0") }
+  haul(tab, percent: 0)
   wait(1s)
   expect not tab.bounding_box(canvas).overlaps(tab.bounding_box(css(".controls")))
   camera = camera_of(tab.bounding_box(canvas))

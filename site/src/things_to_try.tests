@@ -72,14 +72,14 @@ test "tapping or hauling isn't a strum, even while Peek is on" {
   }
 
   expect ticked(tab) == ["Press"]
-  for cord in ["Left cord", "Right cord"] { tab.type(cord, "80") }
+  haul(tab, percent: 80)
   wait(1s)
   expect not ticked(tab).has("Run")
 }
 
 test "blinds that are right up have no room for a peephole" {
   tab = open_room()
-  for cord in ["Left cord", "Right cord"] { tab.type(cord, "100") }
+  haul(tab, percent: 100)
   wait(1s)
   tab.click("Peek")
   wait(1s)

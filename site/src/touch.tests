@@ -3,8 +3,8 @@
 import math { tau }
 import test_tabs { BoundingBox, BrowserTab, TestColor, becomes_true, wait }
 import ./helpers {
-  camera_of, canvas, floor_pixel, haul, is_cat, is_pad, news, open_room, paint_of, ticked,
-  wedged_news,
+  camera_of, canvas, floor_pixel, haul, is_cat, is_fur_at_dusk, is_pad, level_blinds, news,
+  open_room, paint_of, sill, ticked, wedged_news,
 }
 import ./room/cat { Mood }
 import ./room/day { Spot }
@@ -28,12 +28,7 @@ fn Visit.corner(self) -> Point { point(@stage.x, @stage.y) }
 fn visit_dark_room(screen: Screen) -> Visit {
   tab = open_room(has_touch_screen: screen == :phone)
   tab.resize(screen.width, screen.height)
-  for (slider, value) in [("Time", "0"), ("Left cord", "0"), ("Twist", "100")] {
-    tab.type(slider, value)
-  }
-
-  wait(2s)
-  tab.type("Time", "52")
+  level_blinds(tab, 100)
   Visit { tab, screen, stage: tab.bounding_box(canvas) }
 }
 
@@ -198,8 +193,7 @@ fn Visit.dim(self) {
   wait(100ms)
 }
 
-fn is_blue(found: TestColor) -> Bool { found.b >= found.g + 12 }
-fn is_brown(found: TestColor) -> Bool { found.b <= found.g + 2 and found.r < 70 }
+fn is_floor_at_dusk(found: TestColor) -> Bool { found.b <= found.g + 2 and found.r < 70 }
 
 fn ring(middle: Point, radius: F64, count: Int) -> List<Point> {
   List.filled_by(count, step => {
@@ -222,7 +216,7 @@ fn grid(from: Point, to: Point, spacing: F64) -> List<Point> {
 // Gets the cat into a mood with all of it in front of the floor, and returns about where it is.
 fn Visit.pose_cat(self, mood: Mood) -> Spot {
   if mood == :basking {
-    for cord in ["Left cord", "Right cord"] { @tab.type(cord, "100") }
+    haul(@tab, percent: 100)
     wait(4s)
     return spot_at(3, 7)
   }
@@ -274,10 +268,10 @@ test "in any pose, a tap on fur pats nothing, and one over 4 pixels from it stro
   pixels = grid(from, to, if screen == :phone { 3.0 } else { 7.0 })
 
   // A whisker is too thin to pass for fur.
-  fur = pixels.filter(pixel => ring(pixel, 1.0, 4).all(near => is_blue(visit.color(near))))
+  fur = pixels.filter(pixel => ring(pixel, 1.0, 4).all(near => is_fur_at_dusk(visit.color(near))))
   floor = pixels
     .filter(pixel => fur.any(near => 4.0 < (near - pixel).length() < 10.0) and not fur.has(pixel))
-    .filter(pixel => ring(pixel, 4.5, 16).all(near => is_brown(visit.color(near))))
+    .filter(pixel => ring(pixel, 4.5, 16).all(near => is_floor_at_dusk(visit.color(near))))
 
   for pixel in some_of(floor, 12) { visit.tap(pixel) }
   expect not visit.is_purring()

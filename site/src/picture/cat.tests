@@ -1,5 +1,5 @@
 import test_tabs { BrowserTab, becomes_true, wait }
-import ../helpers { color, in_perspective, is_sunlit, open_level_room, point_at, press_at }
+import ../helpers { is_fur, color, in_perspective, is_sunlit, open_level_room, point_at, press_at }
 
 with test_tabs
 
@@ -7,11 +7,11 @@ with test_tabs
 const body_x = 62.0
 const head_x = 138.0
 
-// The heights in a strip at which there's sunlit fur, which is far bluer than the sunlit floor.
+// The heights in a strip at which there's sunlit fur. In the shade its red is far below 175.
 fn lit_fur(tab: BrowserTab, x: F64) -> List<Int> {
   List.filled_by(100, step => step - 215).filter(y => {
     found = color(tab, x, F64(y))
-    found.r > 175 and found.b * 100 > found.r * 70
+    is_fur(found) and found.r > 175
   })
 }
 
@@ -54,8 +54,7 @@ fn expect_cat_along_the_way(tab: BrowserTab, share: F64) {
   var xs = List<Int>(), ys = List<Int>()
   for x in -340..220 by 20 {
     for y in -290..-150 by 10 {
-      found = color(tab, F64(x), F64(y))
-      if found.b > 65 and found.b * 100 > found.r * 80 {
+      if is_fur(color(tab, F64(x), F64(y))) {
         xs.push(x)
         ys.push(y)
       }
@@ -91,12 +90,6 @@ test "the cat is drawn getting up where it lay, and then at each stage of its wa
   expect not is_sunlit(tab, -146.0, 425.0)
 }
 
-// Even in the shade, the cat's fur is bluer than the floor.
-fn is_fur(tab: BrowserTab, x: F64, y: F64) -> Bool {
-  found = color(tab, x, y)
-  found.b > 50 and found.b * 100 > found.r * 80
-}
-
 fn is_phone_cord(tab: BrowserTab, x: F64, y: F64) -> Bool {
   found = color(tab, x, y)
   found.r * 10 > found.g * 15
@@ -110,12 +103,12 @@ test "on the morning's farthest patch, the cat is clear of the edge and behind t
   expect becomes_true(5s, () => tab.is_visible("The cat is off to a better patch."))
   for _ in 0..12 {
     wait(400ms)
-    expect every step in 0..16 { not is_fur(tab, 735.0, -320.0 + 10.0 * F64(step)) }
+    expect every step in 0..16 { not is_fur(color(tab, 735.0, -320.0 + 10.0 * F64(step))) }
   }
 
   // Along a line through the cat, there's fur on both sides of the cord.
   xs = List.filled_by(150, step => 400.0 + 2.0 * F64(step))
-  fur = xs.filter(x => is_fur(tab, x, -300.0))
+  fur = xs.filter(x => is_fur(color(tab, x, -300.0)))
   expect fur.size > 30
   expect xs.count(x => fur[0] < x < fur[fur.size - 1] and is_phone_cord(tab, x, -300.0)) >= 2
 }
