@@ -41,6 +41,12 @@ pub fn haul(tab: BrowserTab, percent: Int = 40) {
   for cord in ["Left cord", "Right cord"] { tab.type(cord, "{percent}") }
 }
 
+pub fn peek_and_wedge(tab: BrowserTab, key: Str, presses: Int) {
+  tab.press_in("Peek", "enter")
+  for _ in 0..presses { tab.press(key) }
+  tab.press_in("Wedge", "enter")
+}
+
 // The page's camera for a canvas of any size, once the view has caught up with a cat at `cat_x`.
 pub fn camera_of(stage: BoundingBox, cat_x: F64 = 0.0) -> Camera {
   Camera { width: stage.width, height: stage.height, follows_x: cat_x }
