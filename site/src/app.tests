@@ -1,17 +1,8 @@
 import test_tabs
 import test_tabs { wait }
-import ./helpers {
-  canvas, color, is_cat, is_shivering, is_slat, is_sunlit, open_level_room, open_room, pencil_at,
-  point_at, press_at, sill, wedged_news,
-}
+import ./helpers { canvas, is_shivering, is_slat, is_sunlit, open_level_room, open_room, pencil_at, point_at, press_at, sill, wedged_news }
 
 with test_tabs
-
-test "the slats are drawn on their rungs, with sky between them" {
-  tab = open_room()
-  expect is_slat(tab, 200.0, 380.0) and is_slat(tab, 200.0, 399.0)
-  expect not is_slat(tab, 200.0, 389.5)
-}
 
 test "a strum sets the slats that it passes shivering, until they settle" {
   tab = open_room()
@@ -72,33 +63,6 @@ test "dragging the wand twists the slats shut, and a tap opens them again" {
   tab.pointer_up()
   wait(1s)
   expect not is_slat(tab, 200.0, 389.5) and not is_slat(tab, 0.0, 199.5)
-}
-
-// At ten in the morning, light from a height of y lands (y + 105) * 1.06 from the wall, and 0.31
-// times that to the right.
-test "each gap throws a stripe on the floor, and each slat a shadow" {
-  tab = open_room()
-  expect is_sunlit(tab, 300.0, 484.5) and is_sunlit(tab, 300.0, 504.5)
-  expect not is_sunlit(tab, 300.0, 494.5)
-
-  // The stripes end where the window does.
-  expect is_sunlit(tab, 405.0, 484.5) and not is_sunlit(tab, 435.0, 484.5)
-  expect is_sunlit(tab, -105.0, 484.5) and not is_sunlit(tab, -135.0, 484.5)
-}
-
-test "the cat is drawn in stripes, until it walks off to the sun under the raised blinds" {
-  tab = open_room()
-  expect is_cat(tab, 66.0, 320.0) and not is_cat(tab, -130.0, 140.0)
-  flank = List.filled_by(8, step => color(tab, 55.0, -195.0 + 2.0 * F64(step)).r)
-  expect (flank.max() else 0) - (flank.min() else 0) > 60
-
-  press_at(tab, -285.0, 310.0)
-  point_at(tab, -285.0, 240.0)
-  tab.pointer_up()
-  wait(2s)
-  expect is_cat(tab, 66.0, 320.0)
-  wait(5s)
-  expect not is_cat(tab, 66.0, 320.0) and is_cat(tab, -130.0, 140.0)
 }
 
 test "the cat purrs when it's stroked, but not when the floor is" {

@@ -1,7 +1,34 @@
 import test_tabs { BrowserTab, becomes_true, wait }
-import ../helpers { is_fur, color, in_perspective, is_sunlit, open_level_room, point_at, press_at }
+import ../helpers {
+  canvas, color, in_perspective, is_cat, is_fur, is_sunlit, open_level_room, open_room, point_at,
+  press_at,
+}
 
 with test_tabs
+
+test "the cat is drawn in stripes, until it walks off to the sun under the raised blinds" {
+  tab = open_room()
+  expect is_cat(tab, 66.0, 320.0) and not is_cat(tab, -130.0, 140.0)
+  flank = List.filled_by(8, step => color(tab, 55.0, -195.0 + 2.0 * F64(step)).r)
+  expect (flank.max() else 0) - (flank.min() else 0) > 60
+
+  press_at(tab, -285.0, 310.0)
+  point_at(tab, -285.0, 240.0)
+  tab.pointer_up()
+  wait(2s)
+  expect is_cat(tab, 66.0, 320.0)
+  wait(5s)
+  expect not is_cat(tab, 66.0, 320.0) and is_cat(tab, -130.0, 140.0)
+}
+
+test "a cat that has walked out of the stripes is lit all over" {
+  tab = open_room()
+  tab.type("Left cord", "35")
+  wait(7s)
+
+  // It's lying 154 to the left and 140 from the wall.
+  expect every step in 0..8 { color(tab, -140.0, -138.0 + 3.0 * F64(step)).r > 180 }
+}
 
 // Upright strips of the picture, through the body and the head of the cat on its first patch.
 const body_x = 62.0
@@ -111,4 +138,14 @@ test "on the morning's farthest patch, the cat is clear of the edge and behind t
   fur = xs.filter(x => is_fur(color(tab, x, -300.0)))
   expect fur.size > 30
   expect xs.count(x => fur[0] < x < fur[fur.size - 1] and is_phone_cord(tab, x, -300.0)) >= 2
+}
+
+test "a narrow screen turns toward the cat" {
+  tab = open_room()
+  tab.resize(720, 1200)
+  wait(2s)
+
+  // Seen from straight ahead, the cat's back would begin to the right of the middle.
+  middle_y = tab.bounding_box(canvas).height / 2.0
+  expect is_fur(tab.color_at(canvas, 358.0, middle_y + 75.0 + 185.0))
 }

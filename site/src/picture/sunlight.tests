@@ -1,8 +1,43 @@
-// These compare one part of the picture with another: the floor with the window, in the same frame.
 import test_tabs { BrowserTab, wait }
-import ../helpers { color, is_slat, is_sunlit, open_level_room, point_at, press_at }
+import ../helpers {
+  color, haul, is_slat, is_sunlit, open_level_room, open_room, point_at, press_at,
+}
 
 with test_tabs
+
+// At ten in the morning, light from a height of y lands (y + 105) * 1.06 from the wall, and 0.31
+// times that to the right.
+test "each gap throws a stripe on the floor, and each slat a shadow" {
+  tab = open_room()
+  expect is_sunlit(tab, 300.0, 484.5) and is_sunlit(tab, 300.0, 504.5)
+  expect not is_sunlit(tab, 300.0, 494.5)
+
+  // The stripes end where the window does.
+  expect is_sunlit(tab, 405.0, 484.5) and not is_sunlit(tab, 435.0, 484.5)
+  expect is_sunlit(tab, -105.0, 484.5) and not is_sunlit(tab, -135.0, 484.5)
+}
+
+test "crooked blinds throw their wedge of light on the side that's raised" {
+  tab = open_room()
+  tab.type("Time", "52")
+  tab.type("Twist", "100")
+  tab.type("Left cord", "100")
+  wait(1s)
+  expect is_sunlit(tab, -200.0, 195.0) and not is_sunlit(tab, 200.0, 195.0)
+}
+
+test "a cloud dims the floor under it, and not the rest" {
+  tab = open_room()
+  haul(tab, percent: 100)
+  wait(1s)
+  tab.type("Time", "55")
+  wait(100ms)
+
+  // The cloud is over the middle of the room. Both of these places are 400 from the wall.
+  expect color(tab, -370.0, -259.0).g > color(tab, -30.0, -259.0).g + 30
+}
+
+// The rest compare one part of the picture with another: the floor with the window, in one frame.
 
 // The strip of the window that's looked at. Its light lands well clear of the cat.
 const strip_x = -146.0

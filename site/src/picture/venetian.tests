@@ -1,7 +1,13 @@
 import test_tabs { wait }
-import ../helpers { color, is_slat, open_level_room }
+import ../helpers { color, is_slat, open_level_room, open_room }
 
 with test_tabs
+
+test "the slats are drawn on their rungs, with sky between them" {
+  tab = open_room()
+  expect is_slat(tab, 200.0, 380.0) and is_slat(tab, 200.0, 399.0)
+  expect not is_slat(tab, 200.0, 389.5)
+}
 
 // An end is on its rung, unless the stack on the rail has reached it. A cord lifts 368 in all.
 fn end_height(slat: Int, percent_up: Int) -> F64 {
