@@ -2,15 +2,15 @@
 // from 1.
 import math { tau }
 import test_tabs { BoundingBox, BrowserTab, TestColor, becomes_true, wait }
-import ./helpers {
+import ../helpers {
   camera_of, canvas, floor_pixel, haul, is_cat, is_fur_at_dusk, is_pad, level_blinds, news,
-  open_room, paint_of, sill, ticked, wedged_news,
+  open_room, paint_of, point_at, press_at, sill, ticked, wedged_news,
 }
-import ./room/cat { Mood }
-import ./room/day { Spot }
-import ./room/geometry { Point, point }
-import ./room/room { patch_at }
-import ./room/sunshine { spot_of }
+import ../room/cat { Mood }
+import ../room/day { Spot }
+import ../room/geometry { Point, point }
+import ../room/room { patch_at }
+import ../room/sunshine { spot_of }
 
 with test_tabs
 
@@ -75,6 +75,19 @@ fn Visit.pixel_at(self, spot: Spot, cat: Spot, offset: Point = Point {}) -> Poin
 }
 
 fn spot_at(row: Int, place: Int) -> Spot { spot_of(patch_at(row, place)) }
+
+test "the cat purrs when it's stroked, but not when the floor is" {
+  tab = open_room()
+  press_at(tab, -200.0, -180.0)
+  point_at(tab, -150.0, -180.0)
+  expect tab.is_visible("The cat is dozing.")
+  point_at(tab, 80.0, -180.0)
+  tab.pointer_up()
+  expect tab.is_visible("The cat is purring.")
+  wait(3s)
+  point_at(tab, 90.0, -180.0)
+  expect tab.is_visible("The cat is dozing.")
+}
 
 test "a tap on the bare floor beside the cat leaves a print, and doesn't stroke it" {
   set_time_limit(120s)
