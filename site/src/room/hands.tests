@@ -4,7 +4,8 @@ import ../rules/pencils { just_fallen }
 import ./bands { slat_band }
 import ./cat { PawPrint }
 import ./geometry { point }
-import ./pencil { dark_room, expect_between_its_slats, sill_spot, wedged }
+import ./pencil { sill_spot }
+import ./room_helpers { GridPoint, dark_room, expect_between_its_slats, wedged }
 
 test "each cord lifts its own end of the rail, even with both held at once" {
   var room = Room(), hands = Hands()
@@ -204,13 +205,10 @@ test "on any screen, a press just beyond a wedged pencil's end, or on the wand, 
   expect [-222.0, -206.0].all(x => target_at(room, point(x, 240.0), zoom) == :wand)
 }
 
-// A place that's at most a little way off the window, in steps of two centimeters.
-data Place { column: Int where -17 <= it <= 17, row: Int where -5 <= it <= 25 }
-
 type Fiddle =
-  | press(is_left_hand: Bool, at: Place)
+  | press(is_left_hand: Bool, at: GridPoint)
   | grab(is_left_hand: Bool, side: Side)
-  | drag(is_left_hand: Bool, to: Place)
+  | drag(is_left_hand: Bool, to: GridPoint)
   | lift(is_left_hand: Bool)
   | twist
   | pause
@@ -227,8 +225,6 @@ fn fiddle(edit room: Room, edit hands: Hands, what: Fiddle) {
 
   room.advance(0.06)
 }
-
-fn Place.point(self) -> Point { point(F64(@column), F64(@row)) * 20.0 }
 
 // This goes by the strips that are drawn, and not by the heights that the proofs are about.
 fn expect_drawn_in_order(room: Room) {
@@ -260,7 +256,7 @@ test "whatever two hands do, the slats are drawn in order and then spring straig
 }
 
 // The cat is taken to be in front of each kind of thing in turn, even those that it can't get near.
-type Behind = cord(Side) | wand | pencil(Pencil) | place(Place)
+type Behind = cord(Side) | wand | pencil(Pencil) | place(GridPoint)
 
 fn Behind.point(self, room: Room) -> Point {
   match self {
@@ -327,7 +323,7 @@ test "a tap that misses the cat does what it would with no cat there, even if it
 type Play =
   | fiddle(Fiddle)
   | seize(is_left_hand: Bool, pencil: Pencil)
-  | carry(pencil: Pencil, to: Place)
+  | carry(pencil: Pencil, to: GridPoint)
   | strum
   | peek
   | wedge

@@ -1,26 +1,9 @@
-// The ticket counts slats from the bottom, so gap 11 is between the 11th slat and the 12th.
+// Slats are counted from the bottom, so gap 11 is between the 11th slat and the 12th.
 import ../rules/pencils { Pencils, just_fallen }
-import ./cord { Side }
 import ./noise { Noise }
 import ./room { Room }
 import ./sunshine
-
-// Both cords are down and the slats are shut, at one o'clock.
-pub fn dark_room() -> Room {
-  var room = Room()
-  room.set_hour(0.0)
-  room.pull_cord(:left, 0.0)
-  room.wand.twist_to(1.0)
-  room.advance(2.0)
-  room.set_hour(13.0)
-  _ = room.take_noises()
-  room
-}
-
-// Each pencil's gap and its x in millimeters, or none if it isn't wedged.
-pub fn wedged(room: Room) -> List<(Int, Int)?> {
-  room.pencils.wedges().map(entry => entry.map(wedge => (Int(wedge.gap), wedge.x / 1000)))
-}
+import ./room_helpers { dark_room, expect_between_its_slats, haul, wedge_in, wedged }
 
 fn drop_at(edit room: Room, pencil: Pencil, x: F64, y: F64) {
   expect room.pick_up_pencil(pencil, point(x, y))
@@ -35,7 +18,7 @@ fn peek(edit room: Room, right: Int, up: Int = 0) {
 
 fn haul_slowly(edit room: Room, from: Int, to: Int) {
   for percent in from..=to {
-    for side in Side.all { room.pull_cord(side, F64(percent) / 100.0) }
+    haul(edit room, percent, percent)
     room.advance(0.04)
   }
 
@@ -43,16 +26,6 @@ fn haul_slowly(edit room: Room, from: Int, to: Int) {
 }
 
 fn most_sun(room: Room) -> Int { sunshine.measure(room.sun(), room.openings()).max() else 0 }
-
-// The pencil's ends have to be at the middles of its own two slats, to within a millimeter.
-pub fn expect_between_its_slats(room: Room) {
-  for pencil, entry in room.pencils.wedges() {
-    wedge = entry else continue
-    middle = room.stance(pencil).middle
-    expect room.slats.y_at(wedge.gap - 1, middle.x).is_near(middle.y - 34.0, 1.0)
-    expect room.slats.y_at(wedge.gap, middle.x).is_near(middle.y + 34.0, 1.0)
-  }
-}
 
 test "a pencil stays put and lets in as much sun as Peek, until it's knocked out" {
   var room = dark_room(), peeking = dark_room()
@@ -220,10 +193,7 @@ test "slats that are propped open come to rest, however the pencils are crowded 
   )
 
   var room = dark_room()
-  for pencil, (gap, x) in places {
-    expect room.pick_up_pencil(pencil, Point {})
-    room.drop_pencil(pencil, nearest_wedge(gap, x))
-  }
+  for pencil, (gap, x) in places { wedge_in(edit room, pencil, nearest_wedge(gap, x)) }
 
   room.pull_cord(:left, left)
   room.pull_cord(:right, right)

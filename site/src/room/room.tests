@@ -1,5 +1,5 @@
 import ./geometry { point }
-import ./pencil { dark_room }
+import ./room_helpers { dark_room, haul, patch_at }
 
 test "in a dark room, the cat goes to the light from a peephole" {
   var room = Room()
@@ -73,13 +73,6 @@ test "left alone for a day, the cat ends at most one walk somewhere darker than 
   expect walks >= 12 and darker <= 1
 }
 
-// The ticket counts rows and places from 1.
-pub fn patch_at(row: Int, place: Int) -> Patch { Patch((row - 1) * 11 + place - 1) }
-
-fn haul(edit room: Room) {
-  for side in Side.all { room.pull_cord(side, 0.4) }
-}
-
 // Returns how many seconds that took, to the nearest glance.
 fn wait_for_mood(edit room: Room, mood: Mood) -> F64 {
   start = room.seconds()
@@ -95,8 +88,8 @@ test "after a haul, a pat changes where the cat goes, but not when it gets up or
   var alone = dark_room(), patted = dark_room()
   patted.pat_floor(patch_at(1, 3))
   expect patted.mood() == :watchful and alone.mood() != :watchful
-  haul(edit alone)
-  haul(edit patted)
+  haul(edit alone, 40, 40)
+  haul(edit patted, 40, 40)
   for (mood, seconds) in [(Mood.stretching, 2.5), (:walking, 0.9)] {
     expect patted.cat.paw_print?.patch == patch_at(1, 3)
     waited = wait_for_mood(edit alone, mood)
@@ -114,7 +107,7 @@ test "after a haul, a pat changes where the cat goes, but not when it gets up or
 test "a cat that's called to half sun lies down there, and then moves on by itself" {
   var room = dark_room()
   room.pat_floor(patch_at(2, 4))
-  haul(edit room)
+  haul(edit room, 40, 40)
   for mood in [Mood.walking, :watchful] { _ = wait_for_mood(edit room, mood) }
   expect room.cat.spot() == sunshine.spot_of(patch_at(2, 4)) and room.cat.sunshine == 50
   expect wait_for_mood(edit room, :stretching).is_near(2.5, 0.001)
@@ -125,7 +118,7 @@ test "a cat that's called to half sun lies down there, and then moves on by itse
 test "a second pat during the stretch replaces the first" {
   var room = dark_room()
   room.pat_floor(patch_at(1, 3))
-  haul(edit room)
+  haul(edit room, 40, 40)
   _ = wait_for_mood(edit room, :stretching)
   room.advance(0.5)
   room.pat_floor(patch_at(1, 10))
@@ -141,14 +134,14 @@ test "a print is there after nine seconds, and after eleven it's gone and counts
   room.advance(2.0)
   expect room.cat.paw_print is none
   room.set_hour(13.0)
-  haul(edit room)
+  haul(edit room, 40, 40)
   _ = wait_for_mood(edit room, :walking)
   expect room.cat.choice.patch == patch_at(1, 7)
 }
 
 test "a pat just after the cat has set off doesn't turn it, and is still there when it lies down" {
   var room = dark_room()
-  haul(edit room)
+  haul(edit room, 40, 40)
   _ = wait_for_mood(edit room, :walking)
   room.pat_floor(patch_at(1, 3))
   expect not room.cat.is_coming_over()
@@ -162,7 +155,7 @@ test "a pat in the shade moves no cat in the dark, and is passed over once there
   room.pat_floor(patch_at(5, 2))
   room.advance(5.0)
   expect room.cat.spot() == sunshine.spot_of(first_patch)
-  haul(edit room)
+  haul(edit room, 40, 40)
   _ = wait_for_mood(edit room, :walking)
   expect room.cat.choice.patch == patch_at(1, 7) and not room.cat.is_coming_over()
   expect room.cat.paw_print is none
@@ -181,7 +174,7 @@ test "the button's peephole is still there after the rail is hauled past it" {
   var room = Room()
   room.toggle_peephole()
   room.advance(1.0)
-  for side in Side.all { room.pull_cord(side, 0.7) }
+  haul(edit room, 70, 70)
   room.advance(2.0)
   expect room.openings().any(band => band.low[12] > 257.0 and band.high[12] - band.low[12] > 40.0)
 }
@@ -203,8 +196,7 @@ test "no nudges send the button's peephole off the slats, however they're hauled
 ) {
   set_time_limit(120s)
   var room = Room()
-  room.pull_cord(:left, F64(left) / 10.0)
-  room.pull_cord(:right, F64(right) / 10.0)
+  haul(edit room, 10 * left, 10 * right)
   room.advance(1.0)
   room.toggle_peephole()
   for Presses { arrow, count } in keys {

@@ -1,10 +1,9 @@
 import ../rules/blinds { station_count }
 import ../rules/column { slat_count }
-import ./cord { Side }
-import ./geometry { Point, point }
-import ./pencil { dark_room, nearest_wedge, wedge_under }
-import ./room { patch_at }
+import ./geometry { point }
+import ./pencil { nearest_wedge, wedge_under }
 import ./sunshine
+import ./room_helpers { WindowPoint, dark_room, haul, patch_at, wedge_in }
 
 // Lets time pass a frame at a time, as the page does.
 fn play(edit room: Room, edit tries: Tries, frames: Int) {
@@ -14,20 +13,10 @@ fn play(edit room: Room, edit tries: Tries, frames: Int) {
   }
 }
 
-// A place on the window, in steps of two centimeters.
-data Place { column: Int where -12 <= it <= 12, row: Int where 1 <= it <= 21 }
-
-fn Place.point(self) -> Point { point(F64(@column), F64(@row)) * 20.0 }
-
 type Quarters = Int where 0 <= it <= 4
 
-fn haul(edit room: Room, left: Quarters, right: Quarters) {
-  room.pull_cord(:left, F64(left) / 4.0)
-  room.pull_cord(:right, F64(right) / 4.0)
-}
-
 // All that can be done to the slats without moving a finger along them.
-type Fiddle = tap(Place) | hold(Place) | haul(left: Quarters, right: Quarters) | peek
+type Fiddle = tap(WindowPoint) | hold(WindowPoint) | haul(left: Quarters, right: Quarters) | peek
 
 test "a strum is ticked off by running a finger down the slats, and by nothing else" (
   fiddles: List<Fiddle>,
@@ -41,7 +30,7 @@ test "a strum is ticked off by running a finger down the slats, and by nothing e
         room.lift_finger(1)
       }
       :hold(place) => room.put_finger(2, place.point())
-      :haul(left, right) => haul(edit room, left, right)
+      :haul(left, right) => haul(edit room, 25 * left, 25 * right)
       :peek => room.toggle_peephole()
     }
 
@@ -73,11 +62,11 @@ fn movement(before: Room, after: Room) -> F64 {
 test "a peephole is ticked off where holding still parts the slats, and nowhere else" (
   left: Quarters,
   right: Quarters,
-  place: Place,
+  place: WindowPoint,
 ) {
   set_time_limit(120s)
   var room = Room(), tries = Tries()
-  haul(edit room, left, right)
+  haul(edit room, 25 * left, 25 * right)
   play(edit room, edit tries, 20)
   before = copy room
   room.put_finger(1, place.point())
@@ -96,7 +85,7 @@ type SunnyHour = Int where 9 <= it <= 17
 test "a lure is ticked off when the cat sets off for the peephole's light, and not for any other" (
   percent_up: Chink,
   hour: SunnyHour,
-  place: Place,
+  place: WindowPoint,
 ) {
   set_time_limit(120s)
   var room = Room(), tries = Tries()
@@ -117,10 +106,7 @@ test "a lure is ticked off when the cat sets off for the peephole's light, and n
 test "one pencil or three lure the cat, and aren't a press and hold" {
   wedges = [nearest_wedge(11, -135.0), nearest_wedge(17, 0.0), nearest_wedge(4, 100.0)]
   var room = dark_room(), tries = Tries()
-  for pencil in 0..each(1, 3) {
-    expect room.pick_up_pencil(pencil, Point {})
-    room.drop_pencil(pencil, wedges[pencil])
-  }
+  for pencil in 0..each(1, 3) { wedge_in(edit room, pencil, wedges[pencil]) }
 
   play(edit room, edit tries, 30)
   expect Try.all.filter(thing => tries.is_done(thing)) == [:prop, :twist]
@@ -132,8 +118,7 @@ test "a pat chooses between the patches that a pencil lights, and it's still a l
   (is_patted, place) = each((true, 5), (false, 4))
   var room = dark_room(), tries = Tries()
   if is_patted { room.pat_floor(patch_at(2, 5)) }
-  expect room.pick_up_pencil(0, Point {})
-  room.drop_pencil(0, nearest_wedge(5, -135.0))
+  wedge_in(edit room, 0, nearest_wedge(5, -135.0))
   play(edit room, edit tries, 36)
   expect room.cat.choice.patch == patch_at(2, place) and room.cat.is_coming_over() == is_patted
   expect tries.is_done(:lure)
@@ -143,7 +128,7 @@ test "a pat chooses between the patches that a pencil lights, and it's still a l
 test "a pencil that's only carried, or falls at once, isn't ticked off" {
   var room = dark_room(), tries = Tries()
   expect room.pick_up_pencil(0, point(0.0, 218.5))
-  haul(edit room, 4, 4)
+  haul(edit room, 100, 100)
   play(edit room, edit tries, 10)
   room.wedge_peephole()
   play(edit room, edit tries, 10)
@@ -152,9 +137,8 @@ test "a pencil that's only carried, or falls at once, isn't ticked off" {
 
 test "a cat that's off to the light under the rail hasn't been lured by a pencil" {
   var room = dark_room(), tries = Tries()
-  haul(edit room, 1, 0)
-  expect room.pick_up_pencil(0, Point {})
-  room.drop_pencil(0, nearest_wedge(21, 180.0))
+  haul(edit room, 25, 0)
+  wedge_in(edit room, 0, nearest_wedge(21, 180.0))
   play(edit room, edit tries, 40)
   expect room.mood() == :walking and room.cat.spot().x < 66.0 and not tries.is_done(:lure)
 }
@@ -162,8 +146,7 @@ test "a cat that's off to the light under the rail hasn't been lured by a pencil
 // At eight o'clock the pencil's light lands beyond the last row.
 test "a cat that's off to the light past a moving finger hasn't been lured by a pencil elsewhere" {
   var room = dark_room(), tries = Tries()
-  expect room.pick_up_pencil(0, Point {})
-  room.drop_pencil(0, nearest_wedge(21, 180.0))
+  wedge_in(edit room, 0, nearest_wedge(21, 180.0))
   room.set_hour(8.0)
   room.put_finger(1, point(-100.0, 100.0))
   for frame in 0..38 {
@@ -181,7 +164,7 @@ type Afterthoughts = List<Afterthought> where it.size <= 4
 fn act_on(edit room: Room, what: Afterthought) {
   match what {
     :let_down => haul(edit room, 0, 0)
-    :haul => haul(edit room, 2, 2)
+    :haul => haul(edit room, 50, 50)
     :flip => room.wand.flip()
     :peek => room.toggle_peephole()
     :wedge => room.wedge_peephole()
@@ -192,14 +175,13 @@ fn act_on(edit room: Room, what: Afterthought) {
 
 test "a lure goes by where the cat sets off for, and nothing that's done on the way counts" (
   percent_up: Percent,
-  place: Place,
+  place: WindowPoint,
   afterthoughts: Afterthoughts,
 ) {
   set_time_limit(120s)
   var room = dark_room(), tries = Tries()
-  expect room.pick_up_pencil(0, Point {})
-  room.drop_pencil(0, wedge_under(place.point(), room.slats))
-  for side in Side.all { room.pull_cord(side, F64(percent_up) / 100.0) }
+  wedge_in(edit room, 0, wedge_under(place.point(), room.slats))
+  haul(edit room, percent_up, percent_up)
   while room.mood() != :walking {
     if room.seconds() > 6.0 { return }
     expect not tries.is_done(:lure)

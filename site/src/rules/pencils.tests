@@ -46,7 +46,7 @@ test "knocking out the wedged pencils leaves one that's in a hand" {
   expect pencils.places == [just_fallen, :on_sill, :in_hand]
 }
 
-// The ticket's rules, worked out slowly in millimeters. Only wedged pencils are in the list.
+// README.md's rules for pencils, worked out slowly in millimeters. The list has the wedged ones.
 data Stub { pencil: Int, gap: Int, x: Int }
 data Model { stubs: List<Stub> = [], left: Int = 0, right: Int = 0 }
 

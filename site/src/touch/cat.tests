@@ -9,7 +9,7 @@ import ../helpers {
 import ../room/cat { Mood }
 import ../room/day { Spot }
 import ../room/geometry { Point, point }
-import ../room/room { patch_at }
+import ../room/room_helpers { patch_at }
 import ../room/sunshine { spot_of }
 
 with test_tabs

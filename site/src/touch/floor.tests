@@ -6,7 +6,7 @@ import ../helpers {
 }
 import ../picture/camera { Camera }
 import ../room/geometry { point }
-import ../room/room { patch_at }
+import ../room/room_helpers { patch_at }
 import ../room/sunshine { spot_of }
 
 with test_tabs
