@@ -151,6 +151,29 @@ test "the arrow keys stop the peephole at each edge of the slats, so it comes st
   expect not is_slat(tab, 0.0, 210.0) and not is_slat(tab, 0.0, 246.0)
 }
 
+test "with Ctrl, Alt or Meta held, an arrow key leaves the peephole in the middle" {
+  set_time_limit(120s)
+  tab = open_level_room(100)
+  tab.press_in("Peek", "enter")
+  for key in ["ctrl+up", "alt+up", "meta+up"] {
+    for _ in 0..3 { tab.press(key) }
+  }
+
+  wait(1500ms)
+  expect not is_slat(tab, 0.0, 210.0) and not is_slat(tab, 0.0, 246.0)
+  for _ in 0..3 { tab.press("up") }
+  wait(1500ms)
+  expect is_slat(tab, 0.0, 210.0) and is_slat(tab, 0.0, 246.0)
+}
+
+test "the hint about the arrow keys shows for a keyboard, and not for a mouse" {
+  tab = open_level_room(100)
+  is_by_keyboard = each(true, false)
+  if is_by_keyboard { tab.press_in("Peek", "enter") } else { tab.click("Peek") }
+  expect tab.attribute("Peek", "aria-pressed") == "true"
+  expect tab.is_visible("The arrow keys move the peephole.") == is_by_keyboard
+}
+
 test "Wedge puts in three pencils, a crooked haul pops one, and Unwedge knocks out the rest" {
   set_time_limit(120s)
   tab = open_level_room(100)
@@ -174,4 +197,15 @@ test "Wedge puts in three pencils, a crooked haul pops one, and Unwedge knocks o
   tab.click("Unwedge")
   wait(1s)
   expect sill(tab) == ["red", "yellow", "blue"] and wedged_news(tab) == "0 pencils wedged"
+}
+
+test "neither Twist nor Time knocks out a wedged pencil" {
+  set_time_limit(120s)
+  tab = open_level_room(100)
+  tab.click("Wedge")
+  for (slider, value) in [("Twist", "0"), ("Twist", "100"), ("Twist", "0"), ("Time", "0")] {
+    tab.type(slider, value)
+    wait(1s)
+    expect wedged_news(tab) == "1 pencil wedged"
+  }
 }

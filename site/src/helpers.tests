@@ -53,6 +53,13 @@ pub fn tap(tab: BrowserTab, at: Point) {
   tab.pointer_up()
 }
 
+// Presses, goes this many pixels to the right and back, and lets go.
+pub fn wobble(tab: BrowserTab, at: Point, pixels: F64) {
+  press_at(tab, at.x, at.y)
+  for x in [at.x + pixels, at.x] { point_at(tab, x, at.y) }
+  tab.pointer_up()
+}
+
 pub fn haul(tab: BrowserTab, percent: Int = 40) {
   for cord in ["Left cord", "Right cord"] { tab.type(cord, "{percent}") }
 }

@@ -169,3 +169,27 @@ test "in any window from 1100 wide, nothing covers the telephone or the cat, whe
     }
   }
 }
+
+test "the controls hang on the wall from 1280 by 768, if the window is 1.45 times as wide as tall" {
+  tab = open_room()
+  sizes = [
+    (1280, 768, true), (1280, 882, true), (1279, 768, false), (1280, 767, false),
+    (1280, 883, false),
+  ]
+  for (width, height, is_on_wall) in sizes {
+    tab.resize(width, height)
+    (stage, controls) = (tab.bounding_box(canvas), tab.bounding_box(css(".controls")))
+    if is_on_wall {
+      expect stage == BoundingBox { x: 0.0, y: 0.0, width: F64(width), height: F64(height) }
+      expect controls.overlaps(stage)
+    } else {
+      expect controls.x >= stage.x + stage.width
+    }
+  }
+}
+
+test "in a squarish window the room is 4 by 3, with equal bands above and below" {
+  tab = open_room()
+  tab.resize(1180, 820)
+  expect tab.bounding_box(canvas) == BoundingBox { x: 0.0, y: 81.5, width: 876.0, height: 657.0 }
+}

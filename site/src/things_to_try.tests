@@ -61,6 +61,16 @@ test "doing what the list says ticks off each thing in turn" {
   expect tab.is_visible("“Sorry, what was that last bit?”")
 }
 
+test "the cords are crooked from 30% apart, and the slats are shut from 90%" {
+  (slider, least, thing) = each(("Left cord", 30, "Pull"), ("Twist", 90, "Tap"))
+  tab = if slider == "Twist" { open_room() } else { open_level_room(100) }
+  for percent in [least - 1, least] {
+    tab.type(slider, "{percent}")
+    wait(500ms)
+    expect ticked(tab).has(thing) == (percent == least)
+  }
+}
+
 test "tapping or hauling isn't a strum, even while Peek is on" {
   set_time_limit(120s)
   tab = open_room()
@@ -178,6 +188,20 @@ test "Peek or Wedge alone lures the cat" {
     and not ticked(tab).has("Lure")
   expect becomes_true(1s, () => news(tab) == "The cat is off to a better patch.")
   expect ticked(tab).has("Lure")
+}
+
+test "a walk to a peephole is a lure with the slats 80% shut, but at 70% the room isn't dark" {
+  set_time_limit(120s)
+  (twist, button, is_lured) = each((70, "Wedge", false), (70, "Peek", false), (80, "Wedge", true))
+  tab = open_level_room(100)
+  tab.type("Twist", "{twist}")
+  wait(1s)
+  tab.click(button)
+  expect becomes_true(5s, () => news(tab) == "The cat is off to a better patch.")
+  wait(1s)
+
+  // The peephole's light lands straight ahead, 320 from the wall.
+  expect is_cat(tab, 0.0, 320.0) and ticked(tab).has("Lure") == is_lured
 }
 
 test "letting the blinds down during a walk isn't a lure, but the next walk to the pencil's light is" {

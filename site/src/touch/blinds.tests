@@ -1,7 +1,8 @@
 // Presses on the slats, the cords and the wand.
 import test_tabs { BrowserTab, wait }
 import ../helpers {
-  camera_of, canvas, is_shivering, is_slat, open_room, point_at, press_at, wall_pixel,
+  camera_of, canvas, is_shivering, is_slat, open_level_room, open_room, point_at, press_at,
+  wall_pixel, wobble,
 }
 import ../room/geometry { point }
 
@@ -81,6 +82,14 @@ test "dragging the wand twists the slats shut, and a tap opens them again" {
   tab.pointer_up()
   wait(1s)
   expect not is_slat(tab, 200.0, 389.5) and not is_slat(tab, 0.0, 199.5)
+}
+
+test "on the wand, 3 pixels and back is a tap, and 5 and back is a drag" {
+  (pixels, twist) = each((3.0, "100"), (5.0, "25"))
+  tab = open_level_room(100)
+  tab.type("Twist", "25")
+  wobble(tab, point(-214.0, 245.0), pixels)
+  expect tab.value("Twist") == twist
 }
 
 test "a touch on the wand that's interrupted isn't a tap" {

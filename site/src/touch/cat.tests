@@ -4,7 +4,7 @@ import math { tau }
 import test_tabs { BoundingBox, BrowserTab, TestColor, becomes_true, wait }
 import ../helpers {
   camera_of, canvas, floor_pixel, haul, is_cat, is_fur_at_dusk, is_pad, level_blinds, news,
-  open_room, paint_of, point_at, press_at, sill, ticked, wedged_news,
+  open_level_room, open_room, paint_of, point_at, press_at, prints, sill, ticked, wedged_news,
 }
 import ../room/cat { Mood }
 import ../room/day { Spot }
@@ -87,6 +87,23 @@ test "the cat purrs when it's stroked, but not when the floor is" {
   wait(3s)
   point_at(tab, 90.0, -180.0)
   expect tab.is_visible("The cat is dozing.")
+}
+
+test "a press on the cat that's dragged up to the slats strums them, and can bend a peephole" {
+  set_time_limit(120s)
+  tab = open_level_room(100)
+  press_at(tab, 70.0, -190.0)
+  point_at(tab, 70.0, 220.0)
+  wait(1s)
+  expect news(tab) == "The cat is purring." and ticked(tab) == ["Run", "Press", "Tap", "Stroke"]
+}
+
+test "a press on the cat that's dragged to the floor leaves no print" {
+  tab = open_level_room(100)
+  press_at(tab, 70.0, -190.0)
+  point_at(tab, -250.0, -280.0)
+  tab.pointer_up()
+  expect prints(tab).is_empty() and news(tab) == "The cat is purring."
 }
 
 test "a tap on the bare floor beside the cat leaves a print, and doesn't stroke it" {

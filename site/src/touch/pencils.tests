@@ -2,7 +2,7 @@
 import test_tabs { css, wait }
 import ../helpers {
   camera_of, canvas, haul, is_sunlit, open_level_room, open_room, paint_of, pencil_at, point_at,
-  press_at, sill, wall_pixel, wedged_news,
+  press_at, sill, wall_pixel, wedged_news, wobble,
 }
 import ../room/geometry { point }
 
@@ -25,6 +25,17 @@ test "a pencil is dragged in from the sill and tapped out again, which leaves th
   wait(2s)
   expect sill(tab) == ["red", "yellow", "blue"] and wedged_news(tab) == "0 pencils wedged"
   expect not is_sunlit(tab, -40.0, 307.0)
+}
+
+test "a wedged pencil falls after 3 pixels and back, and stays in after 5 and back" {
+  set_time_limit(120s)
+  (pixels, count, left) = each((3.0, "0 pencils wedged", "red"), (5.0, "1 pencil wedged", ""))
+  tab = open_level_room(100)
+  tab.click("Wedge")
+  wait(1s)
+  wobble(tab, point(0.0, 219.0), pixels)
+  wait(1s)
+  expect wedged_news(tab) == count and sill(tab) == [left, "yellow", "blue"]
 }
 
 test "a pencil slides in from the slats' end, and falls from the cat or if the window is left" {
