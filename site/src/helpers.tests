@@ -1,7 +1,7 @@
 // Helpers for the page tests, which name places on the canvas in the room's own millimeters.
 import test_tabs { BoundingBox, BrowserTab, TestColor, css, open_blank_tab, wait }
 import ./picture/camera { Camera, magnification }
-import ./room/day { Spot }
+import ./room/floor { Spot }
 import ./room/geometry { Point, point }
 
 pub const canvas = css("canvas")

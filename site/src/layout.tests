@@ -4,9 +4,8 @@ import ./helpers {
   camera_of, canvas, color, floor_pixel, is_fur, open_level_room, open_room, wall_pixel,
 }
 import ./picture/camera { Camera }
-import ./room/day { Spot }
+import ./room/floor { Spot, spot_of }
 import ./room/geometry { Point, point }
-import ./room/sunshine { spot_of }
 import ./rules/patches { patch_count }
 
 with test_tabs

@@ -4,10 +4,10 @@ import ./picture/camera { Camera }
 import ./picture/cat_outline { CatOutline }
 import ./picture/picture
 import ./room/cord { Side }
+import ./room/floor { nearest_patch }
 import ./room/geometry { Point }
 import ./room/hands { Hands, Target, target_at }
 import ./room/room { Room }
-import ./room/sunshine { nearest_patch }
 import ./room/tries { Tries }
 import ./sound
 

@@ -2,7 +2,8 @@
 import browser
 import ../rules/blinds { station_count }
 import ../room/bands { Band, openness }
-import ../room/day { Spot, Sun }
+import ../room/day { Sun }
+import ../room/floor { Spot }
 import ../room/geometry { floor_y, mix, point, ramp, scatter, station_x }
 import ../room/sunshine { is_clear }
 import ./color { hex, white }

@@ -1,5 +1,5 @@
 // How the room is seen. The picture is drawn in the plane of the window's wall, with y pointing up.
-import ../room/day { Spot }
+import ../room/floor { Spot }
 import ../room/geometry { Point, floor_y, point }
 
 const eye_y = 280.0

@@ -1,5 +1,5 @@
 import ../rules/patches { patch_count }
-import ../room/sunshine { nearest_patch, spot_of }
+import ../room/floor { nearest_patch, spot_of }
 
 test "the whole scene fits a wide canvas and a tall one" {
   wide = Camera { width: 2000.0, height: 445.0 }

@@ -1,6 +1,6 @@
 // Puts the cat together, at its place on the floor and in the light that falls there.
 import browser
-import ../room/day { Spot }
+import ../room/floor { Spot }
 import ../room/geometry { Point, point }
 import ../room/pose { Figure }
 import ../room/room { Room }

@@ -1,8 +1,8 @@
 // The mark that a pat leaves on the floor.
 import browser
+import ../room/floor { spot_of }
 import ../room/geometry { point }
 import ../room/room { Room }
-import ../room/sunshine { spot_of }
 import ./camera { magnification }
 import ./color { hex, white }
 import ./painter { Painter, oval }

@@ -2,7 +2,8 @@
 import browser
 import math { tau }
 import ../room/bands { Band }
-import ../room/day { Spot, Sun }
+import ../room/day { Sun }
+import ../room/floor { Spot }
 import ../room/geometry { Point, floor_y, point, station_x }
 import ./color { Color }
 import ./lighting { Lighting }

@@ -1,13 +1,12 @@
 // The cat. Its Choice says where to be, and the rest is how it gets there and what it does then.
 import ../rules/choice { Choice, has_led, is_best, patience }
 import ../rules/patches { Patch, Percent, Sunshine }
-import ./day { Spot }
-import ./geometry { point }
-import ./sunshine { spot_of }
+import ./floor { Spot, spot_of }
 
 pub const glance_seconds = 0.02
 
-const walking_speed = 135.0
+// The cat walks 135 millimeters a second, and so this far at each glance.
+const stride = 135.0 * glance_seconds
 
 // A stretch takes nine tenths of a second.
 const stretch_glances = 45
@@ -196,7 +195,7 @@ fn Cat.end_stretch(edit self) {
     goal = called_to else best
     @face(goal)
     @choice = Choice(goal)
-    @activity = :walking(step_toward(spot_of(here), spot_of(goal)), called_to is not none)
+    @activity = :walking(spot_of(here).toward(spot_of(goal), stride), called_to is not none)
   } else {
     @choice = Choice(here)
     @activity = :lying
@@ -215,14 +214,9 @@ fn Cat.face(edit self, patch: Patch) { @faces_left = spot_of(patch).x < @spot().
 fn Cat.walk_on(edit self) {
   :walking(at, is_called) = @activity else return
   goal = spot_of(@choice.patch)
-  reached = step_toward(at, goal)
+  reached = at.toward(goal, stride)
   @activity = if reached == goal { :lying } else { :walking(reached, is_called) }
   @disturb()
-}
-
-fn step_toward(at: Spot, goal: Spot) -> Spot {
-  next = point(at.x, at.depth).toward(point(goal.x, goal.depth), walking_speed * glance_seconds)
-  Spot { x: next.x, depth: next.y }
 }
 
 pub fn Cat.disturb(edit self) { @calm_seconds = 0.0 }

@@ -1,4 +1,5 @@
 import ../rules/patches { patch_count }
+import ./geometry { point }
 
 // Shows the cat a floor that's dark but for one patch.
 fn watch(edit cat: Cat, lit: Patch, percent: Percent, glances: Int) {

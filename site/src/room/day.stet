@@ -1,4 +1,5 @@
 // The time of day, and where it puts the sun.
+import ./floor { Spot }
 import ./geometry { Point, floor_y, mix, point, ramp }
 
 pub const sunrise = 7.0
@@ -57,14 +58,6 @@ fn Sun.reach(self) -> F64 { 0.95 + 0.45 * @across * @across }
 
 // How far a ray goes to the right as it goes a millimeter into the room.
 fn Sun.slant(self) -> F64 { -0.62 * @across }
-
-// A place on the floor.
-pub data Spot { x: F64, depth: F64 }
-pub Spot is vector
-
-pub fn Spot.distance_to(self, other: Spot) -> F64 {
-  point(other.x - @x, other.depth - @depth).length()
-}
 
 // Where the ray through a point of the window lands.
 pub fn Sun.landing(self, through: Point) -> Spot {

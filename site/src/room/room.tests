@@ -1,3 +1,4 @@
+import ./floor { spot_of }
 import ./geometry { point }
 import ./room_helpers { dark_room, haul, patch_at }
 
@@ -98,7 +99,7 @@ test "after a haul, a pat changes where the cat goes, but not when it gets up or
 
   expect alone.cat.choice.patch == patch_at(1, 7) and not alone.cat.is_coming_over()
   expect patted.cat.choice.patch == patch_at(1, 3) and patted.cat.paw_print is none
-  while patted.cat.spot() != sunshine.spot_of(patch_at(1, 3)) {
+  while patted.cat.spot() != spot_of(patch_at(1, 3)) {
     expect patted.cat.is_coming_over()
     patted.advance(glance_seconds)
   }
@@ -109,7 +110,7 @@ test "a cat that's called to half sun lies down there, and then moves on by itse
   room.pat_floor(patch_at(2, 4))
   haul(edit room, 40, 40)
   for mood in [Mood.walking, :watchful] { _ = wait_for_mood(edit room, mood) }
-  expect room.cat.spot() == sunshine.spot_of(patch_at(2, 4)) and room.cat.sunshine == 50
+  expect room.cat.spot() == spot_of(patch_at(2, 4)) and room.cat.sunshine == 50
   expect wait_for_mood(edit room, :stretching).is_near(2.5, 0.001)
   _ = wait_for_mood(edit room, :walking)
   expect room.cat.choice.patch == patch_at(1, 4) and not room.cat.is_coming_over()
@@ -146,7 +147,7 @@ test "a pat just after the cat has set off doesn't turn it, and is still there w
   room.pat_floor(patch_at(1, 3))
   expect not room.cat.is_coming_over()
   _ = wait_for_mood(edit room, :watchful)
-  expect room.cat.spot() == sunshine.spot_of(patch_at(1, 7))
+  expect room.cat.spot() == spot_of(patch_at(1, 7))
   expect room.cat.paw_print?.patch == patch_at(1, 3)
 }
 
@@ -154,7 +155,7 @@ test "a pat in the shade moves no cat in the dark, and is passed over once there
   var room = dark_room()
   room.pat_floor(patch_at(5, 2))
   room.advance(5.0)
-  expect room.cat.spot() == sunshine.spot_of(first_patch)
+  expect room.cat.spot() == spot_of(first_patch)
   haul(edit room, 40, 40)
   _ = wait_for_mood(edit room, :walking)
   expect room.cat.choice.patch == patch_at(1, 7) and not room.cat.is_coming_over()

@@ -1,28 +1,12 @@
-// Where the cat's patches are, and how much sun each one gets.
-import ../rules/patches { Patch, Percent, Sunshine, patch_count, place_of, row_of, row_size }
+// How much sun each of the cat's patches gets.
+import ../rules/patches { Percent, Sunshine, patch_count }
 import ./bands { Band, edge_at }
-import ./day { Spot, Sun }
+import ./day { Sun }
+import ./floor { Spot, half_patch_depth, spot_of }
 import ./geometry { Point, half_width, share_along }
 
-// A patch is about the size of a curled-up cat.
-const half_depth = 45.0
+// A patch's light is measured along lines that are this far to the right of its middle.
 const sample_offsets: List<F64> = [-44.0, -22.0, 0.0, 22.0, 44.0]
-
-// The rows get wider away from the window, as the light does over a day.
-pub fn spot_of(patch: Patch) -> Spot {
-  depth = 140.0 + 2.0 * half_depth * F64(row_of(patch))
-  middle = F64(row_size - 1) / 2.0
-  Spot { x: (F64(place_of(patch)) / middle - 1.0) * (200.0 + 0.4 * depth), depth }
-}
-
-pub fn nearest_patch(spot: Spot) -> Patch {
-  var nearest = Patch(0)
-  for patch in 0..patch_count {
-    if spot.distance_to(spot_of(patch)) < spot.distance_to(spot_of(nearest)) { nearest = patch }
-  }
-
-  nearest
-}
 
 pub fn measure(sun: Sun, openings: [Band]) -> Sunshine {
   List.filled_by(patch_count, patch => {
@@ -35,8 +19,8 @@ pub fn measure(sun: Sun, openings: [Band]) -> Sunshine {
 // Follows the patch's rays back to the window, and sees how many of them get through.
 fn lit_share(spot: Spot, sun: Sun, openings: [Band]) -> F64 {
   x = sun.source(spot).x
-  low = sun.source(Spot { ..spot, depth: spot.depth - half_depth }).y
-  high = sun.source(Spot { ..spot, depth: spot.depth + half_depth }).y
+  low = sun.source(Spot { ..spot, depth: spot.depth - half_patch_depth }).y
+  high = sun.source(Spot { ..spot, depth: spot.depth + half_patch_depth }).y
   clear = sample_offsets.sum(offset => clear_height(openings, x + offset, low, high))
   clear / (F64(sample_offsets.size) * (high - low))
 }

@@ -1,8 +1,8 @@
 import ../rules/blinds { station_count }
 import ../rules/column { slat_count }
+import ./floor { spot_of }
 import ./geometry { point }
 import ./pencil { nearest_wedge, wedge_under }
-import ./sunshine
 import ./room_helpers { WindowPoint, dark_room, haul, patch_at, wedge_in }
 
 // Lets time pass a frame at a time, as the page does.
@@ -98,7 +98,7 @@ test "a lure is ticked off when the cat sets off for the peephole's light, and n
 
   // A patch reaches 45 each way, and the peephole's light as far again.
   light = room.sun().landing(place.point())
-  goal = sunshine.spot_of(room.cat.choice.patch)
+  goal = spot_of(room.cat.choice.patch)
   if (light.depth - goal.depth).abs() > 100.0 { expect not tries.is_done(:lure) }
   if percent_up == 0 or goal.depth > 200.0 { expect tries.is_done(:lure) }
 }
@@ -189,7 +189,7 @@ test "a lure goes by where the cat sets off for, and nothing that's done on the 
   }
 
   // From 15% up, more than a tenth of the glass is uncovered.
-  (goal, is_lured) = (sunshine.spot_of(room.cat.choice.patch), tries.is_done(:lure))
+  (goal, is_lured) = (spot_of(room.cat.choice.patch), tries.is_done(:lure))
   light = room.sun().landing(room.stance(0).middle)
   if is_lured {
     expect percent_up < 15 and (light.depth - goal.depth).abs() <= 100.0

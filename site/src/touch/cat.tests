@@ -7,10 +7,9 @@ import ../helpers {
   open_level_room, open_room, paint_of, point_at, press_at, prints, sill, ticked, wedged_news,
 }
 import ../room/cat { Mood }
-import ../room/day { Spot }
+import ../room/floor { Spot, spot_of }
 import ../room/geometry { Point, point }
 import ../room/room_helpers { patch_at }
-import ../room/sunshine { spot_of }
 
 with test_tabs
 

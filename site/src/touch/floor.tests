@@ -5,9 +5,9 @@ import ../helpers {
   press_at, prints, tap,
 }
 import ../picture/camera { Camera }
+import ../room/floor { spot_of }
 import ../room/geometry { point }
 import ../room/room_helpers { patch_at }
-import ../room/sunshine { spot_of }
 
 with test_tabs
 
