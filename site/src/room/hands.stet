@@ -47,13 +47,28 @@ fn pencil_under(room: Room, at: Point, zoom: F64) -> Pencil? {
   near.min_by(pencil => (at - room.stance(pencil).middle).length())
 }
 
-// It's still a tap until the pointer has gone `slack` further than `last`.
-type Grip =
-  | finger(patch: Patch?, last: Point, slack: F64)  // A tap would pat `patch`.
-  | cat(last: Point, slack: F64, zoom: F64)         // This becomes a finger once it's dragged off.
-  | cord(side: Side, offset: Point)                 // The tassel stays `offset` from the pointer.
-  | wand(last: Point, slack: F64)
-  | pencil(pencil: Pencil, last: Point, slack: F64)
+type Hold =
+  | finger(patch: Patch?)            // A tap would pat `patch`.
+  | cat                              // This becomes a finger once it's dragged off.
+  | cord(side: Side, offset: Point)  // The tassel stays `offset` from the pointer.
+  | wand
+  | pencil(Pencil)
+
+// A pointer that's down. It was last seen at `at`, and is a tap until it has gone `slack` further.
+data Grip { hold: Hold, at: Point, slack: F64, zoom: F64 }
+
+fn Grip.new(hold: Hold, at: Point, zoom: F64) -> Grip {
+  Grip { hold, at, slack: tap_pixels / zoom, zoom }
+}
+
+fn Grip.moved_to(self, to: Point) -> Grip {
+  Grip { ..self, at: to, slack: @slack - (to - @at).length() }
+}
+
+fn Grip.is_tap(self) -> Bool { @slack > 0.0 }
+
+// A tap and a drag end with a lift on purpose, and the browser can interrupt either.
+type Ending = tap | drag | interruption
 
 pub type Hands { grips: Map<Int, Grip> = Map() }
 
@@ -71,111 +86,111 @@ pub fn Hands.press(
   is_on_cat: Bool = false,
 ) {
   // A press on the cat takes hold of nothing that's behind it.
-  claim if is_on_cat { @grips.get(id) is some(:cat(_, _, _)) }
+  claim if is_on_cat { @is_stroking(id) }
   claim if is_on_cat and not (old @grips).has(id) { is_only_stroked(old room, room) }
 
   @release(edit room, id)
   if is_on_cat {
     room.stroke_cat()
-    @grips[id] = :cat(at, tap_pixels / zoom, zoom)
+    @grips[id] = Grip(:cat, at, zoom)
     return
   }
 
-  match target_at(room, at, zoom) {
+  hold: Hold = match target_at(room, at, zoom) {
     :cord(side) => {
-      if @grips.any((_, grip) => grip is :cord(held, _) and held == side) { return }
-      @grips[id] = :cord(side, room.cord(side).tassel() - at)
+      if @grips.any((_, grip) => grip.hold is :cord(held, _) and held == side) { return }
+      :cord(side, room.cord(side).tassel() - at)
     }
-    :wand => @grips[id] = :wand(at, tap_pixels / zoom)
-    :pencil(pencil) => if room.pick_up_pencil(pencil, at) {
-      @grips[id] = :pencil(pencil, at, tap_pixels / zoom)
+    :wand => :wand
+    :pencil(pencil) => {
+      if not room.pick_up_pencil(pencil, at) { return }
+      :pencil(pencil)
     }
     :slats | :nothing => {
       room.put_finger(id, at, zoom: zoom)
-      @grips[id] = :finger(nearest, at, tap_pixels / zoom)
+      :finger(nearest)
     }
   }
+
+  @grips[id] = Grip(hold, at, zoom)
 }
 
 pub fn Hands.drag(edit self, edit room: Room, id: Int, to: Point, is_on_cat: Bool = false) {
   // A press on the cat takes hold of nothing for as long as it stays there.
-  claim if is_on_cat and (old @grips).get(id) is some(:cat(_, _, _)) {
-    is_only_stroked(old room, room) and @grips.get(id) is some(:cat(_, _, _))
+  claim if is_on_cat and (old self).is_stroking(id) {
+    is_only_stroked(old room, room) and @is_stroking(id)
   }
 
-  grip = @grips.get(id) else return
-  match grip {
-    :finger(patch, last, slack) => {
-      slack_left = slack - (to - last).length()
+  before = @grips.get(id) else return
+  var grip = before.moved_to(to)
+  match grip.hold {
+    :finger(_) => {
       room.move_finger(id, to)
-      if is_on_cat and slack_left <= 0.0 { room.stroke_cat() }
-      @grips[id] = :finger(patch, to, slack_left)
+      if is_on_cat and not grip.is_tap() { room.stroke_cat() }
     }
-    :cat(last, slack, zoom) => {
-      slack_left = slack - (to - last).length()
-      if is_on_cat { room.stroke_cat() }
-      if is_on_cat or slack_left > 0.0 {
-        @grips[id] = :cat(to, slack_left, zoom)
-      } else {
-        room.put_finger(id, last, zoom: zoom)
-        room.move_finger(id, to)
-        @grips[id] = :finger(none, to, slack_left)
-      }
+    :cat => if is_on_cat {
+      room.stroke_cat()
+    } else if not grip.is_tap() {
+      room.put_finger(id, before.at, zoom: grip.zoom)
+      room.move_finger(id, to)
+      grip.hold = :finger(none)
     }
     :cord(side, offset) => room.hold_cord(side, to + offset)
-    :wand(last, slack) => {
-      room.wand.roll(to - last)
-      @grips[id] = :wand(to, slack - (to - last).length())
-    }
-    :pencil(pencil, last, slack) => {
-      room.carry_pencil(pencil, to)
-      @grips[id] = :pencil(pencil, to, slack - (to - last).length())
-    }
+    :wand => room.wand.roll(to - before.at)
+    :pencil(pencil) => room.carry_pencil(pencil, to)
   }
+
+  @grips[id] = grip
 }
 
-// The pointer was lifted on purpose, which may complete a tap or wedge a pencil.
+// The pointer was lifted on purpose.
 pub fn Hands.lift(edit self, edit room: Room, id: Int) {
-  claim if (old @grips).get(id) is some(:cat(_, _, _)) { identical(room, old room) }
+  claim if (old self).is_stroking(id) { identical(room, old room) }
 
-  if @grips.get(id) is some(:wand(_, slack)) and slack > 0.0 { room.wand.flip() }
-  if @grips.get(id) is some(:finger(some(patch), _, slack)) and slack > 0.0 {
-    room.pat_floor(patch)
-  }
-
-  if @grips.get(id) is some(:pencil(pencil, at, slack)) and slack <= 0.0 {
-    room.drop_pencil(pencil, wedge_under(at, room.slats))
-    _ = @grips.swap_remove(id)
-  }
-
-  @release(edit room, id)
+  grip = @grips.swap_remove(id) else return
+  let_go(edit room, id, grip, if grip.is_tap() { :tap } else { :drag })
 }
 
+// The pointer was interrupted.
 pub fn Hands.release(edit self, edit room: Room, id: Int) {
   grip = @grips.swap_remove(id) else return
-  match grip {
-    :finger(_, _, _) => room.lift_finger(id)
-    :cord(side, _) => room.let_go_of_cord(side)
-    :cat(_, _, _) | :wand(_, _) => {}
-    :pencil(pencil, _, _) => room.drop_pencil(pencil, none)
-  }
+  let_go(edit room, id, grip, :interruption)
 }
 
 pub fn Hands.release_all(edit self, edit room: Room) {
   for id in @grips.keys() { @release(edit room, id) }
 }
 
+fn let_go(edit room: Room, id: Int, grip: Grip, ending: Ending) {
+  match grip.hold {
+    :finger(patch) => {
+      if ending == :tap and patch is some(patted) { room.pat_floor(patted) }
+      room.lift_finger(id)
+    }
+    :cat => {}
+    :cord(side, _) => room.let_go_of_cord(side)
+    :wand => if ending == :tap { room.wand.flip() }
+    :pencil(pencil) => {
+      wedge = if ending == :drag { wedge_under(grip.at, room.slats) } else { none }
+      room.drop_pencil(pencil, wedge)
+    }
+  }
+}
+
 // While this is true, a long press is part of the game and shouldn't open the browser's menu.
 pub fn Hands.is_holding(self) -> Bool { not @grips.is_empty() }
 
 pub fn Hands.is_pulling(self) -> Bool {
-  @grips.any((_, grip) => grip is :cord(_, _) | :wand(_, _) | :pencil(_, _, _))
+  @grips.any((_, grip) => grip.hold is :cord(_, _) | :wand | :pencil(_))
 }
 
 // Where a pointer was last seen, if it's one that can stroke the cat.
 pub fn Hands.finger_at(self, id: Int) -> Point? {
-  match try @grips.get(id) {
-    :finger(_, last, _) | :cat(last, _, _) => last
-    :cord(_, _) | :wand(_, _) | :pencil(_, _, _) => none
-  }
+  grip = try @grips.get(id)
+  if grip.hold is :finger(_) | :cat { grip.at } else { none }
+}
+
+// The pointer went down on the cat, and hasn't been dragged off it.
+spec fn Hands.is_stroking(self, id: Int) -> Bool {
+  @grips.get(id) is some(grip) and grip.hold is :cat
 }

@@ -358,7 +358,7 @@ test "whatever two hands and the buttons do, each pencil is in one hand or betwe
 
     expect_drawn_in_order(room)
     for pencil, place in room.pencils.places {
-      carriers = hands.grips.count((_, grip) => grip is :pencil(held, _, _) and held == pencil)
+      carriers = hands.grips.count((_, grip) => grip.hold is :pencil(held) and held == pencil)
       expect carriers == Int(place == :in_hand)
     }
   }
