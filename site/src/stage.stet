@@ -4,10 +4,10 @@ import ./picture/camera { Camera }
 import ./picture/cat_outline { CatOutline }
 import ./picture/picture
 import ./room/cord { Side }
-import ./room/floor { nearest_patch }
 import ./room/geometry { Point }
-import ./room/hands { Hands, Target, target_at }
+import ./room/hands { Hands }
 import ./room/room { Room }
+import ./room/target { Scenery, Target, target_at }
 import ./room/tries { Tries }
 import ./sound
 
@@ -61,51 +61,46 @@ pub view Stage() {
 table cursor_over(target: Target) -> Literal {
   :cord(_) or :pencil(_) => "grab"
   :wand                  => "ew-resize"
-  :slats                 => "pointer"
-  :nothing               => "default"
+  :cat or :slats         => "pointer"
+  :floor(_) or :wall     => "default"
 }
 
 fn camera_for(width: F64, height: F64) -> Camera {
   Camera { width, height, follows_x: @room.figure.trailing_x }
 }
 
-fn place_of(event: PointerEvent) -> Point {
-  camera_for(event.width, event.height).point_under(event.x, event.y)
-}
+fn target_under(at: Point, camera: Camera, cat: CatOutline) -> Target {
+  scenery: Scenery = if cat.has(at) {
+    :cat
+  } else if camera.spot_under(at) is some(spot) {
+    :floor(spot)
+  } else {
+    :wall
+  }
 
-fn zoom_of(event: PointerEvent) -> F64 { camera_for(event.width, event.height).zoom() }
+  target_at(@room, at, camera.zoom(), scenery: scenery)
+}
 
 fn press_pointer(event: PointerEvent) {
   if event.button != 0 { return }
-
-  // The patch is found now, since the view may slide before the finger is lifted.
-  spot = camera_for(event.width, event.height).spot_under(place_of(event))
-  nearest = spot.map(nearest_patch)
-  @hands.press(
-    edit @room,
-    event.id,
-    place_of(event),
-    zoom: zoom_of(event),
-    nearest: nearest,
-    is_on_cat: outline_of_cat(event).has(place_of(event)),
-  )
+  camera = camera_for(event.width, event.height)
+  at = camera.point_under(event.x, event.y)
+  target = target_under(at, camera, CatOutline(camera, @room))
+  @hands.press(edit @room, event.id, at, target, camera.zoom())
 }
 
 fn move_pointer(event: PointerEvent) {
-  (outline, to) = (outline_of_cat(event), place_of(event))
+  camera = camera_for(event.width, event.height)
+  (to, cat) = (camera.point_under(event.x, event.y), CatOutline(camera, @room))
 
   // A quick finger can cross the cat between one event and the next.
-  if @hands.finger_at(event.id) is some(from) and outline.last_fur(from, to) is some(fur) {
-    @hands.drag(edit @room, event.id, fur, is_on_cat: true)
+  if @hands.finger_at(event.id) is some(from) and cat.last_fur(from, to) is some(fur) {
+    @hands.drag(edit @room, event.id, fur, over: :cat)
   }
 
-  is_on_cat = outline.has(to)
-  @hands.drag(edit @room, event.id, to, is_on_cat: is_on_cat)
-  @cursor = if is_on_cat { "pointer" } else { cursor_over(target_at(@room, to, zoom_of(event))) }
-}
-
-fn outline_of_cat(event: PointerEvent) -> CatOutline {
-  CatOutline(camera_for(event.width, event.height), @room)
+  target = target_under(to, camera, cat)
+  @hands.drag(edit @room, event.id, to, over: target)
+  @cursor = cursor_over(target)
 }
 
 // A button that's let go in another window is never reported.

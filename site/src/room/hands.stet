@@ -1,54 +1,17 @@
 // Turns what pointers do into what happens in the room. Each pointer has hold of one thing.
-import ../rules/patches { Patch }
 import ../rules/pencils { Pencil }
 import ./cord { Side }
-import ./finger { is_on_slats }
+import ./floor { Spot, nearest_patch }
 import ./geometry { Point }
-import ./pencil { half_length, wedge_under }
+import ./pencil { wedge_under }
 import ./room { Room, is_only_stroked }
-import ./wand { is_on_wand, wand_top }
+import ./target { Target }
 
 // A pointer that has gone fewer pixels than this has only tapped.
 const tap_pixels = 8.0
 
-// A pencil can be grabbed from this many pixels away, or this many millimeters if that's further.
-const reach_pixels = 16.0
-const least_reach = 12.0
-
-// A press on nothing in particular is still a finger, since it may be dragged onto the slats.
-pub type Target = cord(Side) | wand | pencil(Pencil) | slats | nothing
-
-pub fn target_at(room: Room, at: Point, zoom: F64) -> Target {
-  if room.cords.first_where(cord => cord.is_under(at)) is some(cord) { return :cord(cord.side) }
-  if pencil_under(room, at, zoom) is some(pencil) {
-    is_nearer = (at.x - room.stance(pencil).middle.x).abs() < (at.x - wand_top.x).abs()
-    if is_nearer or not is_on_wand(at) { return :pencil(pencil) }
-  }
-
-  if is_on_wand(at) { return :wand }
-  if is_on_slats(at, room.slats) { :slats } else { :nothing }
-}
-
-// There's no reach beyond the ends of a wedged pencil, since other gaps are there to be pressed.
-fn pencil_under(room: Room, at: Point, zoom: F64) -> Pencil? {
-  reach = max(reach_pixels / zoom, least_reach)
-  var near = List<Pencil>()
-  for pencil, place in room.pencils.places {
-    (across, up) = match place {
-      :on_sill => (half_length + reach, reach)
-      :wedged(_) => (reach, half_length)
-      :in_hand | :falling(_) => continue
-    }
-
-    offset = at - room.stance(pencil).middle
-    if offset.x.abs() <= across and offset.y.abs() <= up { near.push(pencil) }
-  }
-
-  near.min_by(pencil => (at - room.stance(pencil).middle).length())
-}
-
 type Hold =
-  | finger(patch: Patch?)            // A tap would pat `patch`.
+  | finger(landed_on: Spot?)         // The view may slide before a tap ends, so its spot is kept.
   | cat                              // This becomes a finger once it's dragged off.
   | cord(side: Side, offset: Point)  // The tassel stays `offset` from the pointer.
   | wand
@@ -75,28 +38,17 @@ pub type Hands { grips: Map<Int, Grip> = Map() }
 pub fn Hands.new() -> Hands { Hands {} }
 
 // `zoom` is how many pixels a millimeter takes up, since a finger is no steadier on a small screen.
-// If the press is on the floor, `nearest` is the patch that a tap would pat.
-pub fn Hands.press(
-  edit self,
-  edit room: Room,
-  id: Int,
-  at: Point,
-  zoom: F64 = 1.0,
-  nearest: Patch? = none,
-  is_on_cat: Bool = false,
-) {
+pub fn Hands.press(edit self, edit room: Room, id: Int, at: Point, target: Target, zoom: F64) {
   // A press on the cat takes hold of nothing that's behind it.
-  claim if is_on_cat { @is_stroking(id) }
-  claim if is_on_cat and not (old @grips).has(id) { is_only_stroked(old room, room) }
+  claim if target is :cat { @is_stroking(id) }
+  claim if target is :cat and not (old @grips).has(id) { is_only_stroked(old room, room) }
 
   @release(edit room, id)
-  if is_on_cat {
-    room.stroke_cat()
-    @grips[id] = Grip(:cat, at, zoom)
-    return
-  }
-
-  hold: Hold = match target_at(room, at, zoom) {
+  hold: Hold = match target {
+    :cat => {
+      room.stroke_cat()
+      :cat
+    }
     :cord(side) => {
       if @grips.any((_, grip) => grip.hold is :cord(held, _) and held == side) { return }
       :cord(side, room.cord(side).tassel() - at)
@@ -106,18 +58,20 @@ pub fn Hands.press(
       if not room.pick_up_pencil(pencil, at) { return }
       :pencil(pencil)
     }
-    :slats | :nothing => {
+
+    // A press beside the slats is still a finger, since it may be dragged onto them.
+    :slats | :floor(_) | :wall => {
       room.put_finger(id, at, zoom: zoom)
-      :finger(nearest)
+      :finger(if target is :floor(spot) { spot } else { none })
     }
   }
 
   @grips[id] = Grip(hold, at, zoom)
 }
 
-pub fn Hands.drag(edit self, edit room: Room, id: Int, to: Point, is_on_cat: Bool = false) {
+pub fn Hands.drag(edit self, edit room: Room, id: Int, to: Point, over: Target = :wall) {
   // A press on the cat takes hold of nothing for as long as it stays there.
-  claim if is_on_cat and (old self).is_stroking(id) {
+  claim if over is :cat and (old self).is_stroking(id) {
     is_only_stroked(old room, room) and @is_stroking(id)
   }
 
@@ -126,9 +80,9 @@ pub fn Hands.drag(edit self, edit room: Room, id: Int, to: Point, is_on_cat: Boo
   match grip.hold {
     :finger(_) => {
       room.move_finger(id, to)
-      if is_on_cat and not grip.is_tap() { room.stroke_cat() }
+      if over is :cat and not grip.is_tap() { room.stroke_cat() }
     }
-    :cat => if is_on_cat {
+    :cat => if over is :cat {
       room.stroke_cat()
     } else if not grip.is_tap() {
       room.put_finger(id, before.at, zoom: grip.zoom)
@@ -163,8 +117,8 @@ pub fn Hands.release_all(edit self, edit room: Room) {
 
 fn let_go(edit room: Room, id: Int, grip: Grip, ending: Ending) {
   match grip.hold {
-    :finger(patch) => {
-      if ending == :tap and patch is some(patted) { room.pat_floor(patted) }
+    :finger(landed_on) => {
+      if ending == :tap and landed_on is some(spot) { room.pat_floor(nearest_patch(spot)) }
       room.lift_finger(id)
     }
     :cat => {}

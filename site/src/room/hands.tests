@@ -1,17 +1,32 @@
 import ../rules/blinds { last_station, station_count }
 import ../rules/column { slat_count }
+import ../rules/patches { Patch }
 import ../rules/pencils { just_fallen }
 import ./bands { slat_band }
 import ./cat { PawPrint }
+import ./floor { spot_of }
 import ./geometry { point }
 import ./pencil { sill_spot }
 import ./room_helpers { GridPoint, dark_room, expect_between_its_slats, wedged }
+import ./target { Scenery, target_at }
+
+// Presses whatever is at a point, as the page does.
+fn Hands.press_at(
+  edit self,
+  edit room: Room,
+  id: Int,
+  at: Point,
+  zoom: F64 = 1.0,
+  scenery: Scenery = :wall,
+) {
+  @press(edit room, id, at, target_at(room, at, zoom, scenery: scenery), zoom)
+}
 
 test "each cord lifts its own end of the rail, even with both held at once" {
   var room = Room(), hands = Hands()
   (left, right) = (room.cord(:left).tassel(), room.cord(:right).tassel())
-  hands.press(edit room, 1, left)
-  hands.press(edit room, 2, right + point(10.0, 30.0))
+  hands.press_at(edit room, 1, left)
+  hands.press_at(edit room, 2, right + point(10.0, 30.0))
   hands.drag(edit room, 1, left + point(0.0, 29.0))
   hands.drag(edit room, 2, right + point(10.0, -170.0))
   room.advance(2.0)
@@ -21,8 +36,8 @@ test "each cord lifts its own end of the rail, even with both held at once" {
 test "a second hand on a cord doesn't fight the first" {
   var room = Room(), hands = Hands()
   tassel = room.cord(:right).tassel()
-  hands.press(edit room, 1, tassel)
-  hands.press(edit room, 2, tassel)
+  hands.press_at(edit room, 1, tassel)
+  hands.press_at(edit room, 2, tassel)
   hands.drag(edit room, 2, tassel - point(0.0, 200.0))
   expect room.cord(:right).pull == 0.0
 }
@@ -30,8 +45,8 @@ test "a second hand on a cord doesn't fight the first" {
 test "a pointer that has let go moves nothing" {
   var room = Room(), hands = Hands()
   tassel = room.cord(:right).tassel()
-  hands.press(edit room, 1, tassel)
-  hands.press(edit room, 2, point(0.0, 300.0))
+  hands.press_at(edit room, 1, tassel)
+  hands.press_at(edit room, 2, point(0.0, 300.0))
   hands.release_all(edit room)
   hands.drag(edit room, 1, tassel - point(0.0, 200.0))
   room.advance(0.1)
@@ -41,17 +56,17 @@ test "a pointer that has let go moves nothing" {
 test "a tap on the wand flips the slats, but a drag or an interrupted tap doesn't" {
   var room = Room(), hands = Hands()
   handle = point(-214.0, 240.0)
-  hands.press(edit room, 1, handle)
+  hands.press_at(edit room, 1, handle)
   hands.release(edit room, 1)
   expect room.wand.twist == 0.25
 
-  hands.press(edit room, 1, handle)
+  hands.press_at(edit room, 1, handle)
   hands.drag(edit room, 1, handle + point(0.0, -65.0))
   hands.lift(edit room, 1)
   expect room.wand.twist == 0.75
 
   for expected in [0.0, 1.0] {
-    hands.press(edit room, 1, handle)
+    hands.press_at(edit room, 1, handle)
     hands.lift(edit room, 1)
     expect room.wand.twist == expected
   }
@@ -59,18 +74,20 @@ test "a tap on the wand flips the slats, but a drag or an interrupted tap doesn'
 
 const on_floor = point(-150.0, -150.0)
 
+fn floor_at(patch: Patch) -> Scenery { :floor(spot_of(patch)) }
+
 fn printed(room: Room) -> Patch? { room.cat.paw_print?.patch }
 
 test "a tap on the floor pats it, but not one that's interrupted or is on the cat" {
   var room = Room(), hands = Hands()
-  hands.press(edit room, 1, on_floor, nearest: 2)
+  hands.press_at(edit room, 1, on_floor, scenery: floor_at(2))
   hands.release_all(edit room)
   hands.lift(edit room, 1)
-  hands.press(edit room, 1, on_floor, nearest: 2, is_on_cat: true)
+  hands.press_at(edit room, 1, on_floor, scenery: :cat)
   hands.lift(edit room, 1)
   expect printed(room) is none and room.take_noises() == [:purr]
 
-  hands.press(edit room, 1, on_floor, nearest: 2)
+  hands.press_at(edit room, 1, on_floor, scenery: floor_at(2))
   expect printed(room) is none and not hands.is_pulling()
   hands.lift(edit room, 1)
   room.advance(0.1)
@@ -81,7 +98,7 @@ test "a pat allows a finger fewer than 8 pixels, even if it comes back to where 
   zoom = each(0.3, 1.0, 2.0)
   (pixels, expected) = each((3.9, some(Patch(2))), (4.1, none))
   var room = Room(), hands = Hands()
-  hands.press(edit room, 1, on_floor, zoom: zoom, nearest: 2)
+  hands.press_at(edit room, 1, on_floor, zoom: zoom, scenery: floor_at(2))
   for to in [on_floor + point(pixels / zoom, 0.0), on_floor] { hands.drag(edit room, 1, to) }
   hands.lift(edit room, 1)
   expect printed(room) == expected
@@ -89,7 +106,7 @@ test "a pat allows a finger fewer than 8 pixels, even if it comes back to where 
 
 test "a finger that's dragged up from the floor strums the slats" {
   var room = Room(), hands = Hands()
-  hands.press(edit room, 1, on_floor, nearest: 2)
+  hands.press_at(edit room, 1, on_floor, scenery: floor_at(2))
   hands.drag(edit room, 1, point(-150.0, 440.0))
   hands.lift(edit room, 1)
   room.advance(0.2)
@@ -98,36 +115,37 @@ test "a finger that's dragged up from the floor strums the slats" {
 
 test "a finger that's dragged off the cat strums the slats, and one that's dragged onto it strokes it" {
   var room = Room(), hands = Hands()
-  hands.press(edit room, 1, on_floor, nearest: 2, is_on_cat: true)
+  hands.press_at(edit room, 1, on_floor, scenery: :cat)
   hands.drag(edit room, 1, point(-150.0, 440.0))
   hands.lift(edit room, 1)
   room.advance(3.0)
   expect room.longest_strum == slat_count and printed(room) is none and room.mood() != :purring
 
-  hands.press(edit room, 1, on_floor, nearest: 2)
-  hands.drag(edit room, 1, on_floor + point(9.0, 0.0), is_on_cat: true)
+  hands.press_at(edit room, 1, on_floor, scenery: floor_at(2))
+  hands.drag(edit room, 1, on_floor + point(9.0, 0.0), over: :cat)
   hands.lift(edit room, 1)
   expect room.mood() == :purring and printed(room) is none
 }
 
 test "one hand strokes the cat while others pat the floor and carry a pencil or a cord over it" {
   var room = Room(), hands = Hands()
-  hands.press(edit room, 1, sill_spot(0))
-  hands.press(edit room, 2, room.cord(:right).tassel())
-  hands.press(edit room, 3, on_floor, nearest: 2)
-  for id in [1, 2] {
-    hands.drag(edit room, id, point(85.0, -195.0), is_on_cat: true)
-  }
+  hands.press_at(edit room, 1, sill_spot(0))
+  hands.press_at(edit room, 2, room.cord(:right).tassel())
+  hands.press_at(edit room, 3, on_floor, scenery: floor_at(2))
+  for id in [1, 2] { hands.drag(edit room, id, point(85.0, -195.0), over: :cat) }
 
   expect room.mood() != :purring
-  hands.press(edit room, 4, point(85.0, -195.0), nearest: 28, is_on_cat: true)
+  hands.press_at(edit room, 4, point(85.0, -195.0), scenery: :cat)
   for id in [3, 4] { hands.lift(edit room, id) }
   expect room.mood() == :purring and printed(room) == 2 and room.pencils.places[0] == :in_hand
 }
 
 test "of several fingers on the floor, the last to finish its tap has the print" {
   var room = Room(), hands = Hands()
-  for id in [1, 2, 3] { hands.press(edit room, id, on_floor, nearest: Patch(id)) }
+  for id in [1, 2, 3] {
+    hands.press_at(edit room, id, on_floor, scenery: floor_at(Patch(id)))
+  }
+
   hands.drag(edit room, 3, point(100.0, -150.0))
   for (id, patch) in [(2, 2), (1, 1), (3, 1)] {
     hands.lift(edit room, id)
@@ -146,7 +164,7 @@ test "a tap along the top of the floor moves no slat, cord or pencil, however th
 
   // A finger reaches furthest in the smallest window, which has about this zoom.
   for x in -700..=700 by 35 {
-    hands.press(edit room, 1, point(F64(x), -106.0), zoom: 0.29, nearest: 2)
+    hands.press_at(edit room, 1, point(F64(x), -106.0), zoom: 0.29, scenery: floor_at(2))
     hands.drag(edit room, 1, point(F64(x), -80.0))
     room.advance(0.02)
     untouched.advance(0.02)
@@ -159,7 +177,7 @@ test "a tap along the top of the floor moves no slat, cord or pencil, however th
 }
 
 fn carry(edit room: Room, edit hands: Hands, from: Point, to: Point) {
-  hands.press(edit room, 1, from)
+  hands.press_at(edit room, 1, from)
   for tenth in 1..=10 {
     hands.drag(edit room, 1, from + (to - from) * (F64(tenth) / 10.0))
     room.advance(0.05)
@@ -182,8 +200,8 @@ test "a pencil is carried without plucking anything, moved by a drag and knocked
 
 test "a second hand can't take a pencil from the first, but can carry another" {
   var room = dark_room(), hands = Hands()
-  for id in [1, 2] { hands.press(edit room, id, sill_spot(0)) }
-  hands.press(edit room, 3, sill_spot(1))
+  for id in [1, 2] { hands.press_at(edit room, id, sill_spot(0)) }
+  hands.press_at(edit room, 3, sill_spot(1))
   hands.drag(edit room, 1, point(-100.0, 218.5))
   hands.drag(edit room, 2, point(-300.0, -50.0))
   hands.drag(edit room, 3, point(100.0, 218.5))
@@ -215,8 +233,8 @@ type Fiddle =
 
 fn fiddle(edit room: Room, edit hands: Hands, what: Fiddle) {
   match what {
-    :press(hand, at) => hands.press(edit room, Int(hand), at.point())
-    :grab(hand, side) => hands.press(edit room, Int(hand), room.cord(side).tassel())
+    :press(hand, at) => hands.press_at(edit room, Int(hand), at.point())
+    :grab(hand, side) => hands.press_at(edit room, Int(hand), room.cord(side).tassel())
     :drag(hand, to) => hands.drag(edit room, Int(hand), to.point())
     :lift(hand) => hands.lift(edit room, Int(hand))
     :twist => room.wand.flip()
@@ -273,11 +291,11 @@ data Slip { x: Int where -2 <= it <= 2, y: Int where -3 <= it <= 3, is_on_cat: B
 // Presses, and slips twice. Time passes between, for long enough to start a peephole.
 fn tap_slowly(edit room: Room, at: Point, is_on_cat: Bool, slips: [Slip; 2], zoom: F64) {
   var hands = Hands(), to = at
-  hands.press(edit room, 1, at, zoom: zoom, nearest: 2, is_on_cat: is_on_cat)
+  hands.press_at(edit room, 1, at, zoom: zoom, scenery: if is_on_cat { :cat } else { floor_at(2) })
   for slip in slips {
     room.advance(0.2)
     to += point(F64(slip.x), F64(slip.y)) / zoom
-    hands.drag(edit room, 1, to, is_on_cat: slip.is_on_cat)
+    hands.drag(edit room, 1, to, over: if slip.is_on_cat { :cat } else { :wall })
   }
 
   hands.lift(edit room, 1)
@@ -339,9 +357,9 @@ test "whatever two hands and the buttons do, each pencil is in one hand or betwe
   for play in plays {
     match play {
       :fiddle(what) => fiddle(edit room, edit hands, what)
-      :seize(hand, pencil) => hands.press(edit room, Int(hand), room.stance(pencil).middle)
+      :seize(hand, pencil) => hands.press_at(edit room, Int(hand), room.stance(pencil).middle)
       :carry(pencil, to) => {
-        hands.press(edit room, 2, room.stance(pencil).middle)
+        hands.press_at(edit room, 2, room.stance(pencil).middle)
         hands.drag(edit room, 2, to.point())
         hands.lift(edit room, 2)
       }
