@@ -45,9 +45,9 @@ pub view Controls() {
 
 view PeekButton() {
   <button
-    aria-pressed={stage.room.is_propped_open()}
+    aria-pressed={stage.room.fingers.is_peek_on()}
     aria-describedby="peek-hint"
-    on.click={stage.toggle_peephole()}
+    on.click={stage.toggle_peek()}
     on.keydown={steer_peephole(event)}
   >
     "Peek"
@@ -55,7 +55,7 @@ view PeekButton() {
 }
 
 fn steer_peephole(event: KeyEvent) {
-  if not stage.room.is_propped_open() or event.alt or event.ctrl or event.meta { return }
+  if not stage.room.fingers.is_peek_on() or event.alt or event.ctrl or event.meta { return }
   direction = match event.key {
     "ArrowLeft" => point(-1.0, 0.0)
     "ArrowRight" => point(1.0, 0.0)
@@ -65,7 +65,7 @@ fn steer_peephole(event: KeyEvent) {
   }
 
   event.prevent_default()
-  stage.nudge_peephole(direction)
+  stage.nudge_peek(direction)
 }
 
 view PencilControls() {

@@ -34,8 +34,8 @@ pub fn pull_cord(side: Side, pull: F64) { @room.pull_cord(side, pull) }
 pub fn twist_to(twist: F64) { @room.wand.twist_to(twist) }
 pub fn set_hour(hour: F64) { @room.set_hour(hour) }
 pub fn strum() { @room.strum() }
-pub fn toggle_peephole() { @room.toggle_peephole() }
-pub fn nudge_peephole(direction: Point) { @room.nudge_peephole(direction) }
+pub fn toggle_peek() { @room.toggle_peek() }
+pub fn nudge_peek(direction: Point) { @room.nudge_peek(direction) }
 pub fn wedge_peephole() { @room.wedge_peephole() }
 pub fn unwedge() { @room.unwedge() }
 pub fn stroke_cat() { @room.stroke_cat() }

@@ -57,7 +57,7 @@ pub fn is_on_slats(at: Point, slats: Slats) -> Bool {
 }
 
 // The small pluck that a finger gives the nearest slat as it lands.
-pub fn tap(at: Point, slats: Slats) -> Press? {
+pub fn landing_pluck(at: Point, slats: Slats) -> Press? {
   if not is_on_slats(at, slats) { return none }
   distances = straight_ys(slats, at.x).map(y => (y - at.y).abs())
   press_on(try distances.find(try distances.min()), at.x, :down, 8.0)

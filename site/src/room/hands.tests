@@ -364,7 +364,7 @@ test "whatever two hands and the buttons do, each pencil is in one hand or betwe
         hands.lift(edit room, 2)
       }
       :strum => room.strum()
-      :peek => room.toggle_peephole()
+      :peek => room.toggle_peek()
       :wedge => room.wedge_peephole()
       :unwedge => room.unwedge()
     }

@@ -23,8 +23,7 @@ fn peepholes(room: Room) -> List<Band> {
   var found = List<Band>()
   for slats_below, band in gaps(room.slats.blinds, room.wand.twists) {
     has_pencil = room.pencils.wedges().any(wedge => wedge?.gap == slats_below)
-    has_finger = room.fingers.any((_, finger) => finger.is_peeking() and finger.gap == slats_below)
-    if has_pencil or has_finger { found.push(band) }
+    if has_pencil or room.fingers.is_peeking_in(slats_below) { found.push(band) }
   }
 
   found

@@ -11,9 +11,9 @@ fn drop_at(edit room: Room, pencil: Pencil, x: F64, y: F64) {
 }
 
 fn peek(edit room: Room, right: Int, up: Int = 0) {
-  room.toggle_peephole()
-  for _ in 0..right.abs() { room.nudge_peephole(point(F64(right).sign(), 0.0)) }
-  for _ in 0..up.abs() { room.nudge_peephole(point(0.0, F64(up).sign())) }
+  room.toggle_peek()
+  for _ in 0..right.abs() { room.nudge_peek(point(F64(right).sign(), 0.0)) }
+  for _ in 0..up.abs() { room.nudge_peek(point(0.0, F64(up).sign())) }
 }
 
 fn haul_slowly(edit room: Room, from: Int, to: Int) {
@@ -30,7 +30,7 @@ fn most_sun(room: Room) -> Int { sunshine.measure(room.sun(), room.openings()).m
 test "a pencil stays put and lets in as much sun as Peek, until it's knocked out" {
   var room = dark_room(), peeking = dark_room()
   drop_at(edit room, 0, 0.0, 218.5)
-  peeking.toggle_peephole()
+  peeking.toggle_peek()
   room.advance(10.0)
   peeking.advance(10.0)
   expect wedged(room) == [(11, 0), none, none] and room.take_noises().is_empty()
@@ -48,7 +48,7 @@ test "a pencil rides with its slats through strums, twists and a peephole just a
   var room = dark_room()
   peek(edit room, -3)
   room.wedge_peephole()
-  expect not room.is_propped_open()
+  expect not room.fingers.is_peek_on()
   var lowest = 218.5
   for step in 0..1500 {
     if step % 150 == 0 and step < 750 { room.strum() }
@@ -75,7 +75,7 @@ test "Wedge goes where Peek is or would open, and does nothing with no pencil on
   peek(edit room, 1)
   before = copy room
   room.wedge_peephole()
-  expect room.pencils == before.pencils and room.slats == before.slats and room.is_propped_open()
+  expect room.pencils == before.pencils and room.slats == before.slats and room.fingers.is_peek_on()
 }
 
 test "Wedge takes Peek's own gap, whether or not Peek has caught up with the arrow keys" {
@@ -157,7 +157,7 @@ test "a pencil goes to the nearest gap and mark if it's dropped on the slats, an
   }
 
   // An open peephole is all one gap, though four straight slats would cross it.
-  room.toggle_peephole()
+  room.toggle_peek()
   room.advance(1.0)
   expect [196.0, 260.0].all(y => wedge_under(point(0.0, y), room.slats) == Wedge { gap: 11, x: 0 })
 }

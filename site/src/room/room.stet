@@ -7,8 +7,8 @@ import ./bands { Band }
 import ./cat { Cat, Mood, PawPrint, glance_seconds, has_glanced, is_unmoved }
 import ./cord { Cord, Side }
 import ./day { Sun }
-import ./finger { Finger, tap }
-import ./geometry { Point, head_y, mix, point }
+import ./fingers { Fingers }
+import ./geometry { Point, mix }
 import ./lure { is_lure }
 import ./noise { Noise, rail_noises, wand_noises }
 import ./pencil { Stance, nearest_wedge, spot_between, stance_of }
@@ -19,10 +19,6 @@ import ./wand { Wand }
 
 // The cat starts out asleep in the stripes.
 const first_patch = 28
-
-// The buttons have fingers of their own, with numbers that no pointer has.
-const strumming_finger = -10
-const peeking_finger = -11
 
 const steps_per_glance = (glance_seconds / step_seconds).round().to_int_clamped()
 
@@ -36,13 +32,11 @@ pub type Room {
   pub readonly cat: Cat = Cat(first_patch),
   pub readonly figure: Figure = Figure {},
   pub readonly cords: [Cord; 2],
+  pub readonly fingers: Fingers = Fingers(),
   pub readonly pencils: Pencils = Pencils(),
 
   // Where each pencil was last held or wedged, which is where a fall begins.
   pencil_spots: [Point; pencil_count] = [Point {}; pencil_count],
-
-  // The fingers that are among the slats, by the number of the pointer that moves each.
-  pub readonly fingers: Map<Int, Finger> = Map(),
 
   // The most slats that one finger has run past.
   pub readonly longest_strum: Int = 0,
@@ -53,10 +47,6 @@ pub type Room {
   // How far the neighbor is peeking back, from 0 to 1.
   pub readonly suspicion: F64 = 0.0,
 
-  // How many nudges the button's peephole is from the middle of the slats, to the right and up.
-  nudges: Point = Point {},
-
-  taps: List<Press> = [],  // These are waiting for the next step.
   noises: List<Noise> = [],
   steps_taken: Int = 0,
   clock_pause: Int = 0,      // The hour stands still for this many more steps.
@@ -114,20 +104,15 @@ pub fn Room.sun(self) -> Sun { Sun.at(@hour) }
 pub fn Room.mood(self) -> Mood { @cat.mood(day.is_daytime(@hour)) }
 pub fn Room.openings(self) -> List<Band> { bands.openings(@slats.blinds, @wand.twists) }
 
-pub fn Room.is_peeking(self) -> Bool { @fingers.any((_, finger) => finger.is_peeking()) }
-
 pub fn Room.put_finger(edit self, id: Int, at: Point, zoom: F64 = 1.0) {
-  @fingers[id] = Finger(at, @slats, zoom: zoom)
-  if tap(at, @slats) is some(press) { @taps.push(press) }
+  @fingers.put(id, at, @slats, zoom: zoom)
 }
 
-pub fn Room.move_finger(edit self, id: Int, to: Point) {
-  if edit @fingers.get(id) is some(finger) { finger.aim(to) }
-}
-
-pub fn Room.lift_finger(edit self, id: Int) {
-  if edit @fingers.get(id) is some(finger) { finger.lift() }
-}
+pub fn Room.move_finger(edit self, id: Int, to: Point) { @fingers.aim(id, to) }
+pub fn Room.lift_finger(edit self, id: Int) { @fingers.lift(id) }
+pub fn Room.strum(edit self) { @fingers.strum(@slats) }
+pub fn Room.toggle_peek(edit self) { @fingers.toggle_peek(@slats) }
+pub fn Room.nudge_peek(edit self, direction: Point) { @fingers.nudge_peek(direction) }
 
 // No slat, cord or pencil has been touched, no finger put down, and no paw print made or replaced.
 pub spec fn is_only_stroked(before: Room, after: Room) -> Bool {
@@ -146,31 +131,6 @@ pub fn Room.pat_floor(edit self, patch: Patch) {
   claim identical(self, Room { ..old self, cat: @cat })
 
   @cat.call_to(patch)
-}
-
-// Runs a finger down all of the slats, at a stroll.
-pub fn Room.strum(edit self) {
-  @fingers[strumming_finger] = Finger(point(40.0, head_y), @slats, speed: 640.0)
-  @move_finger(strumming_finger, point(40.0, -20.0))
-  @lift_finger(strumming_finger)
-}
-
-pub fn Room.is_propped_open(self) -> Bool { @fingers.has(peeking_finger) }
-
-pub fn Room.toggle_peephole(edit self) {
-  @nudges = Point {}
-  if @fingers.swap_remove(peeking_finger) is none { @put_finger(peeking_finger, @peephole()) }
-}
-
-pub fn Room.nudge_peephole(edit self, direction: Point) {
-  moved = @nudges + direction
-  @nudges = point(moved.x.clamp(-5.0, 5.0), moved.y.clamp(-4.0, 4.0))
-}
-
-// The button's peephole keeps its place among the slats, wherever they're hauled to.
-fn Room.peephole(self) -> Point {
-  x = 45.0 * @nudges.x
-  point(x, mix(@slats.straight_y(0, x), head_y, 0.5 + 0.1 * @nudges.y))
 }
 
 pub fn Room.stance(self, pencil: Pencil) -> Stance {
@@ -192,14 +152,12 @@ pub fn Room.drop_pencil(edit self, pencil: Pencil, target: Wedge?) {
   @follow_pencils()
 }
 
-// Swaps the button's finger for a pencil, if there's one on the sill.
+// Swaps Peek's finger for a pencil, if there's one on the sill.
 pub fn Room.wedge_peephole(edit self) {
   pencil = @pencils.places.find(:on_sill) else return
-  at = @peephole()
-  finger = @fingers.swap_remove(peeking_finger) else Finger(at, @slats)
-  @nudges = Point {}
+  (at, slats_below) = @fingers.withdraw_peek(@slats)
   _ = @pick_up_pencil(pencil, at)
-  @drop_pencil(pencil, nearest_wedge(finger.gap_at(at, @slats), at.x))
+  @drop_pencil(pencil, nearest_wedge(slats_below, at.x))
 }
 
 pub fn Room.unwedge(edit self) { @pencils.knock_out_all() }
@@ -259,7 +217,7 @@ fn Room.step(edit self) {
   @step_tackle()
   presses = @step_fingers()
   @step_blinds(presses)
-  @suspicion = mix(@suspicion, if @is_peeking() { 1.0 } else { 0.0 }, 1.5 * step_seconds)
+  @suspicion = mix(@suspicion, if @fingers.is_peeking() { 1.0 } else { 0.0 }, 1.5 * step_seconds)
   if (@steps_taken + 1) % steps_per_glance == 0 {
     @cat.glance(sunshine.measure(@sun(), @openings()))
   }
@@ -292,17 +250,9 @@ fn Room.step_blinds(edit self, presses: [Press]) {
 }
 
 fn Room.step_fingers(edit self) -> List<Press> {
-  @move_finger(peeking_finger, @peephole())
-  var held = List<Press>(), plucked = replace(edit @taps, [])
-  for id, edit finger in @fingers {
-    touch = finger.step(@slats)
-    held.extend(touch.held)
-    plucked.extend(touch.plucked)
-    if id != peeking_finger { @longest_strum = max(@longest_strum, finger.strummed) }
-  }
-
-  @fingers.retain((_, finger) => not finger.is_gone())
-  if not plucked.is_empty() { @cat.disturb() }
-  for press in plucked { @noises.push(:pluck(press.slat)) }
-  held + plucked
+  touches = @fingers.step(@slats)
+  @longest_strum = max(@longest_strum, touches.longest_strum)
+  if not touches.plucked.is_empty() { @cat.disturb() }
+  for press in touches.plucked { @noises.push(:pluck(press.slat)) }
+  touches.held + touches.plucked
 }

@@ -171,54 +171,6 @@ test "a strum is heard from the top slat to the bottom one, and then the room is
   expect room.take_noises().is_empty()
 }
 
-test "the button's peephole is still there after the rail is hauled past it" {
-  var room = Room()
-  room.toggle_peephole()
-  room.advance(1.0)
-  haul(edit room, 70, 70)
-  room.advance(2.0)
-  expect room.openings().any(band => band.low[12] > 257.0 and band.high[12] - band.low[12] > 40.0)
-}
-
-table Arrow | x: F64 | y: F64 {
-  left      | -1.0   | 0.0
-  right     | 1.0    | 0.0
-  up        | 0.0    | 1.0
-  down      | 0.0    | -1.0
-}
-
-data Presses { arrow: Arrow, count: Int where 1 <= it <= 12 }
-type Tenths = Int where 0 <= it <= 10
-
-test "no nudges send the button's peephole off the slats, however they're hauled" (
-  left: Tenths,
-  right: Tenths,
-  keys: List<Presses>,
-) {
-  set_time_limit(120s)
-  var room = Room()
-  haul(edit room, 10 * left, 10 * right)
-  room.advance(1.0)
-  room.toggle_peephole()
-  for Presses { arrow, count } in keys {
-    for _ in 0..count {
-      room.nudge_peephole(point(arrow.x, arrow.y))
-      expect finger.is_on_slats(room.peephole(), room.slats)
-    }
-  }
-}
-
-test "from any edge, five nudges across or four up or down put the peephole back in the middle" {
-  arrow = each(Arrow.left, :right, :up, :down)
-  var room = Room()
-  room.toggle_peephole()
-  middle = room.peephole()
-  for _ in 0..10 { room.nudge_peephole(point(arrow.x, arrow.y)) }
-  presses = if arrow is :left | :right { 5 } else { 4 }
-  for _ in 0..presses { room.nudge_peephole(point(-arrow.x, -arrow.y)) }
-  expect room.peephole() == middle
-}
-
 test "the room takes the same steps, however time is cut into frames" {
   var room = Room()
   frames = each(1, 10, 60, 144, 1000)

@@ -32,7 +32,7 @@ pub fn Tries.notice(edit self, room: Room) {
 fn is_happening(thing: Try, room: Room) -> Bool {
   match thing {
     :strum => room.longest_strum >= least_strum
-    :peek => room.is_peeking() and room.slats.are_bent()
+    :peek => room.fingers.is_peeking() and room.slats.are_bent()
     :prop => room.pencils.wedged_count() > 0
     :haul => (room.cord(:left).pull - room.cord(:right).pull).abs() >= 0.3
     :twist => room.wand.twist >= 0.9

@@ -31,7 +31,7 @@ test "a strum is ticked off by running a finger down the slats, and by nothing e
       }
       :hold(place) => room.put_finger(2, place.point())
       :haul(left, right) => haul(edit room, 25 * left, 25 * right)
-      :peek => room.toggle_peephole()
+      :peek => room.toggle_peek()
     }
 
     play(edit room, edit tries, 2)
@@ -166,7 +166,7 @@ fn act_on(edit room: Room, what: Afterthought) {
     :let_down => haul(edit room, 0, 0)
     :haul => haul(edit room, 50, 50)
     :flip => room.wand.flip()
-    :peek => room.toggle_peephole()
+    :peek => room.toggle_peek()
     :wedge => room.wedge_peephole()
     :unwedge => room.unwedge()
     :strum => room.strum()
