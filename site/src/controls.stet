@@ -69,7 +69,7 @@ fn steer_peephole(event: KeyEvent) {
 }
 
 view PencilControls() {
-  live count = stage.room.pencils.wedged_count()
+  live count = stage.room.pencils().wedged_count()
 
   <div class="pencils">
     <button on.click={stage.wedge_peephole()}>"Wedge"</button>

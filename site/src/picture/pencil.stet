@@ -22,7 +22,7 @@ const least_zoom = 0.55
 // Paints the pencils that are in the places that `is_wanted` picks.
 pub fn paint_pencils(painter: Painter, room: Room, is_wanted: fn(Place) -> Bool) {
   size = max(least_zoom / painter.camera.zoom(), 1.0)
-  for pencil, place in room.pencils.places {
+  for pencil, place in room.pencils().places {
     if not is_wanted(place) { continue }
     (stance, color) = (room.stance(pencil), paints[pencil])
     if place is :wedged(_) {

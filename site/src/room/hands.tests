@@ -137,7 +137,7 @@ test "one hand strokes the cat while others pat the floor and carry a pencil or 
   expect room.mood() != :purring
   hands.press_at(edit room, 4, point(85.0, -195.0), scenery: :cat)
   for id in [3, 4] { hands.lift(edit room, id) }
-  expect room.mood() == :purring and printed(room) == 2 and room.pencils.places[0] == :in_hand
+  expect room.mood() == :purring and printed(room) == 2 and room.pencils().places[0] == :in_hand
 }
 
 test "of several fingers on the floor, the last to finish its tap has the print" {
@@ -173,7 +173,7 @@ test "a tap along the top of the floor moves no slat, cord or pencil, however th
   }
 
   expect room.slats == untouched.slats and room.cords == untouched.cords
-  expect room.pencils == untouched.pencils and room.take_noises() == untouched.take_noises()
+  expect room.pencils() == untouched.pencils() and room.take_noises() == untouched.take_noises()
 }
 
 fn carry(edit room: Room, edit hands: Hands, from: Point, to: Point) {
@@ -195,7 +195,7 @@ test "a pencil is carried without plucking anything, moved by a drag and knocked
   room.advance(1.0)
   expect wedged(room) == [none, none, (16, -100)] and room.take_noises().is_empty()
   carry(edit room, edit hands, point(-100.0, 313.5), point(-100.0, 318.5))
-  expect room.pencils.places[2] == just_fallen and room.take_noises().is_empty()
+  expect room.pencils().places[2] == just_fallen and room.take_noises().is_empty()
 }
 
 test "a second hand can't take a pencil from the first, but can carry another" {
@@ -206,11 +206,11 @@ test "a second hand can't take a pencil from the first, but can carry another" {
   hands.drag(edit room, 2, point(-300.0, -50.0))
   hands.drag(edit room, 3, point(100.0, 218.5))
   hands.lift(edit room, 2)
-  expect room.pencils.places == [:in_hand, :in_hand, :on_sill]
+  expect room.pencils().places == [:in_hand, :in_hand, :on_sill]
   expect room.stance(0).middle == point(-100.0, 218.5)
   hands.lift(edit room, 1)
   hands.release(edit room, 3)
-  expect wedged(room)[0] == (11, -100) and room.pencils.places[1] == just_fallen
+  expect wedged(room)[0] == (11, -100) and room.pencils().places[1] == just_fallen
 }
 
 test "on any screen, a press just beyond a wedged pencil's end, or on the wand, leaves it be" {
@@ -304,7 +304,7 @@ fn tap_slowly(edit room: Room, at: Point, is_on_cat: Bool, slips: [Slip; 2], zoo
 
 fn expect_alike(edit room: Room, edit other: Room) {
   expect room.cat.paw_print == other.cat.paw_print and room.mood() == other.mood()
-  expect room.take_noises() == other.take_noises() and room.pencils == other.pencils
+  expect room.take_noises() == other.take_noises() and room.pencils() == other.pencils()
   expect room.cords == other.cords and room.wand == other.wand and room.slats == other.slats
 }
 
@@ -375,7 +375,7 @@ test "whatever two hands and the buttons do, each pencil is in one hand or betwe
     }
 
     expect_drawn_in_order(room)
-    for pencil, place in room.pencils.places {
+    for pencil, place in room.pencils().places {
       carriers = hands.grips.count((_, grip) => grip.hold is :pencil(held) and held == pencil)
       expect carriers == Int(place == :in_hand)
     }
@@ -383,5 +383,5 @@ test "whatever two hands and the buttons do, each pencil is in one hand or betwe
 
   hands.release_all(edit room)
   room.advance(0.8)
-  expect not room.pencils.places.has(:in_hand)
+  expect not room.pencils().places.has(:in_hand)
 }

@@ -10,7 +10,7 @@ pub fn is_lure(room: Room) -> Bool {
   unbent = openings(straight, room.wand.twists)
 
   // A few pencils let in a lot of light between them, which mustn't count against the dark.
-  is_dark = openness(if room.pencils.wedged_count() > 0 { unbent } else { room.openings() }) < 0.1
+  is_dark = openness(if room.pencils().wedged_count() > 0 { unbent } else { room.openings() }) < 0.1
 
   // Most of its sun comes through the peepholes, and wouldn't get past straight slats.
   (sun, patch) = (room.sun(), room.cat.choice.patch)
@@ -22,7 +22,7 @@ pub fn is_lure(room: Room) -> Bool {
 fn peepholes(room: Room) -> List<Band> {
   var found = List<Band>()
   for slats_below, band in gaps(room.slats.blinds, room.wand.twists) {
-    has_pencil = room.pencils.wedges().any(wedge => wedge?.gap == slats_below)
+    has_pencil = room.pencils().wedges().any(wedge => wedge?.gap == slats_below)
     if has_pencil or room.fingers.is_peeking_in(slats_below) { found.push(band) }
   }
 

@@ -16,7 +16,7 @@ const upright = pi / 2.0
 
 pub fn sill_spot(pencil: Pencil) -> Point { point(170.0 * F64(pencil - 1), -9.0) }
 
-// `last_spot` is where the pencil was last held or wedged.
+// `last_spot` is where the pencil is held or wedged, or else where its fall began.
 pub fn stance_of(pencil: Pencil, place: Place, last_spot: Point) -> Stance {
   match place {
     :on_sill => Stance { middle: sill_spot(pencil), turn: 0.0 }

@@ -41,7 +41,7 @@ test "a pencil stays put and lets in as much sun as Peek, until it's knocked out
   room.advance(0.5)
   expect room.slats.are_bent()
   room.advance(1.5)
-  expect room.pencils == Pencils() and most_sun(room) == 0
+  expect room.pencils() == Pencils() and most_sun(room) == 0
 }
 
 test "a pencil rides with its slats through strums, twists and a peephole just above it" {
@@ -75,7 +75,9 @@ test "Wedge goes where Peek is or would open, and does nothing with no pencil on
   peek(edit room, 1)
   before = copy room
   room.wedge_peephole()
-  expect room.pencils == before.pencils and room.slats == before.slats and room.fingers.is_peek_on()
+  expect room.pencils() == before.pencils()
+    and room.slats == before.slats
+    and room.fingers.is_peek_on()
 }
 
 test "Wedge takes Peek's own gap, whether or not Peek has caught up with the arrow keys" {
@@ -101,7 +103,7 @@ test "hauling the right cord pops only the right pencil, which doesn't go back i
 
   room.unwedge()
   room.advance(1.0)
-  expect room.pencils == Pencils()
+  expect room.pencils() == Pencils()
 }
 
 test "the stack pops a pencil without being held back, and one that's dropped on it falls" {
@@ -110,13 +112,13 @@ test "the stack pops a pencil without being held back, and one that's dropped on
   for (from, to, expected) in [(0, 40, 1), (40, 60, 0)] {
     haul_slowly(edit room, from, to)
     haul_slowly(edit bare, from, to)
-    expect room.pencils.wedged_count() == expected
+    expect room.pencils().wedged_count() == expected
     expect room.slats.blinds.left() == bare.slats.blinds.left()
     expect room.slats.blinds.right() == bare.slats.blinds.right()
   }
 
   drop_at(edit room, 1, 0.0, 240.0)
-  expect room.pencils.places[1] == just_fallen
+  expect room.pencils().places[1] == just_fallen
 }
 
 test "a pencil at the top falls for lack of room, before the stack reaches it" {
@@ -126,7 +128,7 @@ test "a pencil at the top falls for lack of room, before the stack reaches it" {
   expect wedged(room) == [(21, 0), none, none]
   expect_between_its_slats(room)
   haul_slowly(edit room, 70, 90)
-  expect room.pencils == Pencils() and room.slats.y(20, 0) == 399.0
+  expect room.pencils() == Pencils() and room.slats.y(20, 0) == 399.0
 }
 
 test "a newcomer knocks out a pencil that's four gaps below it, but not five" {
@@ -198,7 +200,7 @@ test "slats that are propped open come to rest, however the pencils are crowded 
   room.pull_cord(:left, left)
   room.pull_cord(:right, right)
   room.advance(4.0)
-  expect room.pencils.wedged_count() >= 2
+  expect room.pencils().wedged_count() >= 2
   before = copy room
   for _ in 0..25 {
     room.advance(0.004)

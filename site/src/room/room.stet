@@ -2,7 +2,7 @@
 import ../rules/blinds { are_clear_of }
 import ../rules/patches { Patch }
 import ../rules/pencils { Pencil, Pencils, has_stepped }
-import ../rules/wedge { Wedge, can_stay, pencil_count }
+import ../rules/wedge { Wedge, can_stay }
 import ./bands { Band }
 import ./cat { Cat, Mood, PawPrint, glance_seconds, has_glanced, is_unmoved }
 import ./cord { Cord, Side }
@@ -11,7 +11,8 @@ import ./fingers { Fingers }
 import ./geometry { Point, mix }
 import ./lure { is_lure }
 import ./noise { Noise, rail_noises, wand_noises }
-import ./pencil { Stance, nearest_wedge, spot_between, stance_of }
+import ./pencil { Stance, nearest_wedge }
+import ./pencil_set { PencilSet }
 import ./pose { Figure }
 import ./slats { Press, Slats, step_seconds }
 import ./sunshine
@@ -33,10 +34,7 @@ pub type Room {
   pub readonly figure: Figure = Figure {},
   pub readonly cords: [Cord; 2],
   pub readonly fingers: Fingers = Fingers(),
-  pub readonly pencils: Pencils = Pencils(),
-
-  // Where each pencil was last held or wedged, which is where a fall begins.
-  pencil_spots: [Point; pencil_count] = [Point {}; pencil_count],
+  pencil_set: PencilSet = PencilSet(),
 
   // The most slats that one finger has run past.
   pub readonly longest_strum: Int = 0,
@@ -69,8 +67,12 @@ pub type Room {
   claim every method except [advance, step] { @has_lured_cat == old @has_lured_cat }
 
   // No slat passes through a wedged pencil, and none is left where it should have popped out.
-  claim are_clear_of(@slats.blinds, @pencils.wedges())
-  claim can_stay(@pencils.wedges(), @slats.blinds.left().rail, @slats.blinds.right().rail)
+  claim are_clear_of(@slats.blinds, @pencil_set.pencils.wedges())
+  claim can_stay(
+    @pencil_set.pencils.wedges(),
+    @slats.blinds.left().rail,
+    @slats.blinds.right().rail,
+  )
 
   // Only time, a hand and the two buttons move a pencil. A strum, a twist or a peephole never does.
   claim every method except [
@@ -81,7 +83,7 @@ pub type Room {
     drop_pencil,
     wedge_peephole,
     unwedge,
-  ] { @pencils == old @pencils }
+  ] { @pencil_set.pencils == old @pencil_set.pencils }
 
 // Someone has already left the blinds crooked.
 pub fn Room.new() -> Room {
@@ -133,40 +135,30 @@ pub fn Room.pat_floor(edit self, patch: Patch) {
   @cat.call_to(patch)
 }
 
-pub fn Room.stance(self, pencil: Pencil) -> Stance {
-  stance_of(pencil, @pencils.places[pencil], @pencil_spots[pencil])
-}
+pub fn Room.pencils(self) -> read Pencils { @pencil_set.pencils }
+pub fn Room.stance(self, pencil: Pencil) -> Stance { @pencil_set.stance(pencil, @slats) }
 
 // Returns false if the pencil isn't there to be taken.
 pub fn Room.pick_up_pencil(edit self, pencil: Pencil, at: Point) -> Bool {
-  if not @pencils.pick_up(pencil) { return false }
-  @carry_pencil(pencil, at)
-  true
+  @pencil_set.pick_up(pencil, at)
 }
 
-pub fn Room.carry_pencil(edit self, pencil: Pencil, to: Point) { @pencil_spots[pencil] = to }
+pub fn Room.carry_pencil(edit self, pencil: Pencil, to: Point) { @pencil_set.carry(pencil, to) }
 
 pub fn Room.drop_pencil(edit self, pencil: Pencil, target: Wedge?) {
-  @pencils.drop(pencil, target, @slats.blinds.left().rail, @slats.blinds.right().rail)
-  @slats.make_way(@pencils.wedges())
-  @follow_pencils()
+  @pencil_set.drop(pencil, target, @slats)
+  @slats.make_way(@pencil_set.pencils.wedges())
 }
 
 // Swaps Peek's finger for a pencil, if there's one on the sill.
 pub fn Room.wedge_peephole(edit self) {
-  pencil = @pencils.places.find(:on_sill) else return
+  pencil = @pencils().places.find(:on_sill) else return
   (at, slats_below) = @fingers.withdraw_peek(@slats)
   _ = @pick_up_pencil(pencil, at)
   @drop_pencil(pencil, nearest_wedge(slats_below, at.x))
 }
 
-pub fn Room.unwedge(edit self) { @pencils.knock_out_all() }
-
-fn Room.follow_pencils(edit self) {
-  for pencil, entry in @pencils.wedges() {
-    if entry is some(wedge) { @pencil_spots[pencil] = spot_between(wedge, @slats) }
-  }
-}
+pub fn Room.unwedge(edit self) { @pencil_set.knock_out_all(@slats) }
 
 // The noises since this was last called.
 pub fn Room.take_noises(edit self) -> List<Noise> { replace(edit @noises, []) }
@@ -206,7 +198,7 @@ fn Room.step(edit self) {
   // The rail is where the cords have it, and that alone decides which pencils pop out.
   claim @slats.blinds.left().rail == @cord(:left).rail()
   claim @slats.blinds.right().rail == @cord(:right).rail()
-  claim has_stepped(old @pencils, @pencils, @cord(:left).rail(), @cord(:right).rail())
+  claim has_stepped(old @pencils(), @pencils(), @cord(:left).rail(), @cord(:right).rail())
 
   // A lure is judged at the step at which the cat sets off, and at no other.
   claim @has_lured_cat
@@ -242,9 +234,8 @@ fn Room.step_tackle(edit self) {
 // The rail goes where the cords put it, and any pencil that's in its way pops out.
 fn Room.step_blinds(edit self, presses: [Press]) {
   (left, right) = (@cord(:left).rail(), @cord(:right).rail())
-  landed = @pencils.step(left, right)
-  @slats.step(left, right, presses, wedges: @pencils.wedges())
-  @follow_pencils()
+  landed = @pencil_set.step(left, right, @slats)
+  @slats.step(left, right, presses, wedges: @pencil_set.pencils.wedges())
   if landed > 0 { @cat.disturb() }
   for _ in 0..landed { @noises.push(:clatter) }
 }

@@ -40,12 +40,12 @@ pub fn wedge_in(edit room: Room, pencil: Pencil, target: Wedge?) {
 
 // Each pencil's gap and its x in millimeters, or none if it isn't wedged.
 pub fn wedged(room: Room) -> List<(Int, Int)?> {
-  room.pencils.wedges().map(entry => entry.map(wedge => (Int(wedge.gap), wedge.x / 1000)))
+  room.pencils().wedges().map(entry => entry.map(wedge => (Int(wedge.gap), wedge.x / 1000)))
 }
 
 // The pencil's ends have to be at the middles of its own two slats, to within a millimeter.
 pub fn expect_between_its_slats(room: Room) {
-  for pencil, entry in room.pencils.wedges() {
+  for pencil, entry in room.pencils().wedges() {
     wedge = entry else continue
     middle = room.stance(pencil).middle
     expect room.slats.y_at(wedge.gap - 1, middle.x).is_near(middle.y - 34.0, 1.0)

@@ -39,7 +39,7 @@ pub fn target_at(room: Room, at: Point, zoom: F64, scenery: Scenery = :wall) -> 
 fn pencil_under(room: Room, at: Point, zoom: F64) -> Pencil? {
   reach = max(reach_pixels / zoom, least_reach)
   var near = List<Pencil>()
-  for pencil, place in room.pencils.places {
+  for pencil, place in room.pencils().places {
     (across, up) = match place {
       :on_sill => (half_length + reach, reach)
       :wedged(_) => (reach, half_length)

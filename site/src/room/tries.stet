@@ -33,7 +33,7 @@ fn is_happening(thing: Try, room: Room) -> Bool {
   match thing {
     :strum => room.longest_strum >= least_strum
     :peek => room.fingers.is_peeking() and room.slats.are_bent()
-    :prop => room.pencils.wedged_count() > 0
+    :prop => room.pencils().wedged_count() > 0
     :haul => (room.cord(:left).pull - room.cord(:right).pull).abs() >= 0.3
     :twist => room.wand.twist >= 0.9
     :melt => room.mood() == :basking
