@@ -110,7 +110,7 @@ test "a finger that's dragged up from the floor strums the slats" {
   hands.drag(edit room, 1, point(-150.0, 440.0))
   hands.lift(edit room, 1)
   room.advance(0.2)
-  expect room.longest_strum == slat_count and printed(room) is none
+  expect room.recap.longest_strum == slat_count and printed(room) is none
 }
 
 test "a finger that's dragged off the cat strums the slats, and one that's dragged onto it strokes it" {
@@ -119,7 +119,9 @@ test "a finger that's dragged off the cat strums the slats, and one that's dragg
   hands.drag(edit room, 1, point(-150.0, 440.0))
   hands.lift(edit room, 1)
   room.advance(3.0)
-  expect room.longest_strum == slat_count and printed(room) is none and room.mood() != :purring
+  expect room.recap.longest_strum == slat_count
+    and printed(room) is none
+    and room.mood() != :purring
 
   hands.press_at(edit room, 1, on_floor, scenery: floor_at(2))
   hands.drag(edit room, 1, on_floor + point(9.0, 0.0), over: :cat)

@@ -9,11 +9,11 @@ import ./cord { Cord, Side }
 import ./day { Sun }
 import ./fingers { Fingers }
 import ./geometry { Point, mix }
-import ./lure { is_lure }
 import ./noise { Noise, rail_noises, wand_noises }
 import ./pencil { Stance, nearest_wedge }
 import ./pencil_set { PencilSet }
 import ./pose { Figure }
+import ./recap { Departure, Recap }
 import ./slats { Press, Slats, step_seconds }
 import ./sunshine
 import ./wand { Wand }
@@ -36,11 +36,8 @@ pub type Room {
   pub readonly fingers: Fingers = Fingers(),
   pencil_set: PencilSet = PencilSet(),
 
-  // The most slats that one finger has run past.
-  pub readonly longest_strum: Int = 0,
-
-  // Whether the cat has ever set off for a peephole in the dark.
-  pub readonly has_lured_cat: Bool = false,
+  // This is of the latest call of `advance`.
+  pub readonly recap: Recap = Recap {},
 
   // How far the neighbor is peeking back, from 0 to 1.
   pub readonly suspicion: F64 = 0.0,
@@ -63,8 +60,8 @@ pub type Room {
   // Only a pat and time change the paw print.
   claim every method except [advance, step, pat_floor] { @cat.paw_print == old @cat.paw_print }
 
-  // Only time can make a lure.
-  claim every method except [advance, step] { @has_lured_cat == old @has_lured_cat }
+  // Only time can make a departure, and so a lure.
+  claim every method except [advance, step] { identical(@recap.departure, old @recap.departure) }
 
   // No slat passes through a wedged pencil, and none is left where it should have popped out.
   claim are_clear_of(@slats.blinds, @pencil_set.pencils.wedges())
@@ -171,6 +168,7 @@ pub fn Room.advance(edit self, seconds: F64) {
 
   (steps, spare) = split_into_steps(@spare_seconds + seconds)
   @spare_seconds = spare
+  @recap = Recap {}
   for _ in 0..steps { @step() }
 }
 
@@ -200,9 +198,12 @@ fn Room.step(edit self) {
   claim @slats.blinds.right().rail == @cord(:right).rail()
   claim has_stepped(old @pencils(), @pencils(), @cord(:left).rail(), @cord(:right).rail())
 
-  // A lure is judged at the step at which the cat sets off, and at no other.
-  claim @has_lured_cat
-    == (old @has_lured_cat or (@cat.is_walking() and not (old @cat).is_walking() and is_lure(self)))
+  // The room is noted as it is at the step at which the cat sets off, and at no other.
+  claim if @cat.is_walking() and not (old @cat).is_walking() {
+    @recap.departure is some(noted) and identical(noted, @departure())
+  } else {
+    identical(@recap.departure, old @recap.departure)
+  }
 
   was_walking = @cat.is_walking()
   if @clock_pause > 0 { @clock_pause -= 1 } else { @hour = day.later(@hour, step_seconds) }
@@ -216,7 +217,19 @@ fn Room.step(edit self) {
 
   @steps_taken += 1
   @figure.follow(@cat, @mood(), step_seconds)
-  if @cat.is_walking() and not was_walking and is_lure(self) { @has_lured_cat = true }
+  if @cat.is_walking() and not was_walking { @recap.departure = @departure() }
+}
+
+fn Room.departure(self) -> Departure {
+  Departure {
+    goal: @cat.choice.patch,
+    sunshine: @cat.sunshine,
+    sun: @sun(),
+    blinds: @slats.blinds,
+    twists: @wand.twists,
+    wedges: @pencils().wedges(),
+    fingers: @fingers,
+  }
 }
 
 fn Room.step_tackle(edit self) {
@@ -242,7 +255,7 @@ fn Room.step_blinds(edit self, presses: [Press]) {
 
 fn Room.step_fingers(edit self) -> List<Press> {
   touches = @fingers.step(@slats)
-  @longest_strum = max(@longest_strum, touches.longest_strum)
+  @recap.longest_strum = max(@recap.longest_strum, touches.longest_strum)
   if not touches.plucked.is_empty() { @cat.disturb() }
   for press in touches.plucked { @noises.push(:pluck(press.slat)) }
   touches.held + touches.plucked
