@@ -7,7 +7,7 @@ import ./room/geometry { point }
 import ./sound
 import ./stage
 
-table news(mood: Mood, is_coming_over: Bool) -> Str {
+table news(mood: Mood, is_answering_pat: Bool) -> Str {
   :stretching | _    => "The cat is getting up."
   :walking    | true => "The cat is coming over."
   :walking    | _    => "The cat is off to a better patch."
@@ -80,11 +80,11 @@ view PencilControls() {
 
 view CatNews() {
   live mood = stage.room.mood()
-  live is_coming_over = stage.room.cat.is_coming_over()
+  live is_answering_pat = stage.room.cat.is_answering_pat()
   live sunshine = stage.room.cat.sunshine
 
   <div class="news">
-    <p role="status">{news(@mood, @is_coming_over)}</p>
+    <p role="status">{news(@mood, @is_answering_pat)}</p>
     <div class="gauge" aria-hidden="true"><div style.width="{@sunshine}%"></div></div>
     <small>"{@sunshine}% sun on its patch"</small>
   </div>

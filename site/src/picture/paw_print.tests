@@ -10,7 +10,7 @@ fn contrast_at(tab: BrowserTab, at: Point) -> Int {
   (greens.max() else 0) - (greens.min() else 0)
 }
 
-test "a pat leaves a print that shows in shade and in sun, until the cat comes over" {
+test "a pat leaves a print that shows in shade and in sun, until the cat answers it" {
   set_time_limit(120s)
   tab = open_level_room(100)
   at = middle_of(1, 3)

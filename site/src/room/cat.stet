@@ -2,6 +2,9 @@
 import ../rules/choice { Choice, has_led, is_best, patience }
 import ../rules/patches { Patch, Percent, Sunshine }
 import ./floor { Spot, spot_of }
+import ./paw_print { PawPrint }
+
+part cat_spec
 
 pub const glance_seconds = 0.02
 
@@ -11,30 +14,13 @@ const stride = 135.0 * glance_seconds
 // A stretch takes nine tenths of a second.
 const stretch_glances = 45
 
-// A paw print stays for ten seconds.
-const print_glances = 500
-
 // The cat stays awake this long after it has arrived or been disturbed.
 const wakeful_seconds = 2.0
 
 pub const purr_seconds = 2.4
 
-pub type Mood =
-  | stretching
-  | walking
-  | purring
-  | tempted
-  | watchful
-  | sulking
-  | dozing
-  | basking
-  | sleeping
-
 // A walk always ends at the chosen patch, so it has no goal of its own.
-type Activity = lying | stretching(glances_left: Int) | walking(at: Spot, is_called: Bool)
-
-// The mark that a pat leaves on the floor.
-pub data PawPrint { patch: Patch, glances_left: Int }
+type Activity = lying | stretching(glances_left: Int) | walking(at: Spot, is_answering_pat: Bool)
 
 pub type Cat {
   pub readonly choice: Choice,
@@ -58,7 +44,7 @@ pub type Cat {
   claim every pub method except [glance] { is_unmoved(old self, self) }
 
   // Only a pat makes a paw print, and only a glance takes one away.
-  claim every pub method except [glance, call_to] { @paw_print == old @paw_print }
+  claim every pub method except [glance, notice_pat] { @paw_print == old @paw_print }
 
   // Its choice goes by its latest glances, with none left out.
   claim @choice.glances.size <= @glances.size
@@ -67,89 +53,19 @@ pub type Cat {
   }
   claim if @activity is :walking(_, _) { @choice.glances.is_empty() }
 
-// The cat is where it was, and its wait has neither gone on nor started again.
-pub spec fn is_unmoved(before: Cat, after: Cat) -> Bool {
-  identical(after.choice, before.choice)
-    and identical(after.activity, before.activity)
-    and after.glances == before.glances
-}
-
-// The cat has taken just one glance, which showed it `sunshine`, and has kept to its rules.
-pub spec fn has_glanced(before: Cat, after: Cat, sunshine: Sunshine) -> Bool {
-  after.glances == before.glances + [sunshine]
-    and has_aged_print(before, after)
-    and match before.activity {
-      :lying => has_waited(before, after, sunshine)
-      :stretching(glances_left) => has_stretched(before, after, sunshine, glances_left)
-
-      // It doesn't change its mind on the way.
-      :walking(_, was_called) => identical(after.choice, before.choice) and match after.activity {
-        :walking(_, is_called) => is_called == was_called
-        :lying => true
-        :stretching(_) => false
-      }
-    }
-}
-
-// The paw print goes as the cat sets off or as its time runs out, and otherwise stays where it is.
-spec fn has_aged_print(before: Cat, after: Cat) -> Bool {
-  was = before.paw_print else return after.paw_print is none
-  has_set_off = before.activity is not :walking(_, _) and after.activity is :walking(_, _)
-  if has_set_off or was.glances_left <= 1 { return after.paw_print is none }
-  after.paw_print is some(now)
-    and now.patch == was.patch
-    and now.glances_left == was.glances_left - 1
-}
-
-// A cat that's lying down gets up just when some patch has stayed sunnier than its own.
-spec fn has_waited(before: Cat, after: Cat, sunshine: Sunshine) -> Bool {
-  has_stayed(before, after, sunshine)
-    and after.activity == if after.choice.best is none { :lying } else { :stretching(45) }
-}
-
-// As a stretch ends, the cat sets off for the paw print if that patch has stayed sunnier than its
-// own, and otherwise for the best patch. If there's none, it lies down again.
-spec fn has_stretched(before: Cat, after: Cat, sunshine: Sunshine, glances_left: Int) -> Bool {
-  if glances_left > 1 {
-    return has_stayed(before, after, sunshine)
-      and after.activity is :stretching(left)
-      and left == glances_left - 1
-  }
-
-  (here, seen) = (before.choice.patch, before.choice.glances + [sunshine])
-  is_print_sunny = before.paw_print is some(print) and has_led(seen, print.patch, here, patience)
-  after.choice.glances.is_empty() and match after.activity {
-    :walking(_, true) => is_print_sunny and before.paw_print?.patch == after.choice.patch
-    :walking(_, false) => not is_print_sunny and is_best(after.choice.patch, seen, here)
-    :lying => is_best(none, seen, here) and after.choice.patch == here
-    :stretching(_) => false
-  }
-}
-
-// The cat is still on its own patch, and remembers the glance.
-spec fn has_stayed(before: Cat, after: Cat, sunshine: Sunshine) -> Bool {
-  after.choice.patch == before.choice.patch
-    and after.choice.glances == before.choice.glances + [sunshine]
-    and identical(after.spot(), before.spot())
-}
-
 pub fn Cat.new(patch: Patch) -> Cat { Cat { choice: Choice(patch) } }
-
-pub fn Cat.spot(self) -> Spot {
-  if @activity is :walking(at, _) { at } else { spot_of(@choice.patch) }
-}
 
 // The cat doesn't compare patches on the way to one, so its wait begins when it lies down.
 pub fn Cat.glance(edit self, sunshine: Sunshine) {
   claim has_glanced(old self, self, sunshine)
 
   // It never sets off for sun that has gone.
-  claim if @mood(true) == :walking and old @mood(true) != :walking {
+  claim if @is_walking() and not old @is_walking() {
     has_led(@glances, @choice.patch, old @choice.patch, patience)
   }
 
-  // It never comes over uncalled, or twice for one pat.
-  claim if @is_coming_over() and not old @is_coming_over() {
+  // It answers only a pat that was made, and never the same one twice.
+  claim if @is_answering_pat() and not old @is_answering_pat() {
     (old @paw_print)?.patch == @choice.patch and @paw_print is none
   }
 
@@ -166,21 +82,12 @@ pub fn Cat.glance(edit self, sunshine: Sunshine) {
     :walking(_, _) => @walk_on()
   }
 
-  @paw_print = aged(@paw_print)
+  if @paw_print is some(print) { @paw_print = print.aged() }
   @sunshine = sunshine[@choice.patch]
-  @warmth += (F64(@sunshine) - @warmth) * glance_seconds
-  @calm_seconds += glance_seconds
-  @purr_left = max(@purr_left - glance_seconds, 0.0)
+  @settle()
 }
 
-fn aged(paw_print: PawPrint?) -> PawPrint? {
-  print = try paw_print
-  if print.glances_left > 1 {
-    PawPrint { ..print, glances_left: print.glances_left - 1 }
-  } else {
-    none
-  }
-}
+// ---- Choosing a patch
 
 fn Cat.get_up(edit self, toward: Patch) {
   @face(toward)
@@ -191,11 +98,11 @@ fn Cat.get_up(edit self, toward: Patch) {
 fn Cat.end_stretch(edit self) {
   here = @choice.patch
   if @choice.best is some(best) {
-    called_to = @take_call()
-    goal = called_to else best
+    patted = @take_patted_patch()
+    goal = patted else best
     @face(goal)
     @choice = Choice(goal)
-    @activity = :walking(spot_of(here).toward(spot_of(goal), stride), called_to is not none)
+    @activity = :walking(spot_of(here).toward(spot_of(goal), stride), patted is not none)
   } else {
     @choice = Choice(here)
     @activity = :lying
@@ -203,20 +110,64 @@ fn Cat.end_stretch(edit self) {
   }
 }
 
-// Setting off uses up the paw print, even one that the cat ignores because it's not in better sun.
-fn Cat.take_call(edit self) -> Patch? {
-  print = try @paw_print.take()
-  if @choice.would_accept(print.patch) { print.patch } else { none }
+// ---- Walking
+
+pub fn Cat.is_walking(self) -> Bool { @activity is :walking(_, _) }
+
+pub fn Cat.spot(self) -> Spot {
+  if @activity is :walking(at, _) { at } else { spot_of(@choice.patch) }
 }
 
 fn Cat.face(edit self, patch: Patch) { @faces_left = spot_of(patch).x < @spot().x }
 
 fn Cat.walk_on(edit self) {
-  :walking(at, is_called) = @activity else return
+  :walking(at, is_answering_pat) = @activity else return
   goal = spot_of(@choice.patch)
   reached = at.toward(goal, stride)
-  @activity = if reached == goal { :lying } else { :walking(reached, is_called) }
+  @activity = if reached == goal { :lying } else { :walking(reached, is_answering_pat) }
   @disturb()
+}
+
+// ---- Pats
+
+// Whether it's walking to the patch that had the paw print.
+pub fn Cat.is_answering_pat(self) -> Bool { @activity is :walking(_, true) }
+
+pub fn Cat.notice_pat(edit self, patch: Patch) {
+  // The 500 is spelled out, so that a slip in print_glances fails this claim.
+  claim @paw_print == PawPrint { patch, glances_left: 500 }
+
+  @paw_print = PawPrint(patch)
+  @disturb()
+}
+
+// Setting off uses up the paw print, even one that the cat ignores because it's not in better sun.
+fn Cat.take_patted_patch(edit self) -> Patch? {
+  print = try @paw_print.take()
+  if @choice.would_accept(print.patch) { print.patch } else { none }
+}
+
+// ---- Moods
+
+pub type Mood =
+  | stretching
+  | walking
+  | purring
+  | tempted
+  | watchful
+  | sulking
+  | dozing
+  | basking
+  | sleeping
+
+pub fn Cat.mood(self, is_daytime: Bool) -> Mood {
+  if @activity is :stretching(_) { return :stretching }
+  if @is_walking() { return :walking }
+  if @purr_left > 0.0 { return :purring }
+  if @choice.temptation() > 0.3 { return :tempted }
+  if @calm_seconds < wakeful_seconds { return :watchful }
+  if not is_daytime { return :sleeping }
+  if @warmth < 12.0 { :sulking } else if @warmth < 85.0 { :dozing } else { :basking }
 }
 
 pub fn Cat.disturb(edit self) { @calm_seconds = 0.0 }
@@ -228,22 +179,9 @@ pub fn Cat.stroke(edit self) -> Bool {
   true
 }
 
-pub fn Cat.call_to(edit self, patch: Patch) {
-  claim @paw_print == PawPrint { patch, glances_left: 500 }
-
-  @paw_print = PawPrint { patch, glances_left: print_glances }
-  @disturb()
-}
-
-pub fn Cat.is_walking(self) -> Bool { @activity is :walking(_, _) }
-pub fn Cat.is_coming_over(self) -> Bool { @activity is :walking(_, true) }
-
-pub fn Cat.mood(self, is_daytime: Bool) -> Mood {
-  if @activity is :stretching(_) { return :stretching }
-  if @activity is :walking(_, _) { return :walking }
-  if @purr_left > 0.0 { return :purring }
-  if @choice.temptation() > 0.3 { return :tempted }
-  if @calm_seconds < wakeful_seconds { return :watchful }
-  if not is_daytime { return :sleeping }
-  if @warmth < 12.0 { :sulking } else if @warmth < 85.0 { :dozing } else { :basking }
+// A glance's worth of time passes for its warmth, its calm and its purr.
+fn Cat.settle(edit self) {
+  @warmth += (F64(@sunshine) - @warmth) * glance_seconds
+  @calm_seconds += glance_seconds
+  @purr_left = max(@purr_left - glance_seconds, 0.0)
 }

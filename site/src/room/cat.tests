@@ -112,7 +112,7 @@ test "a pat wakes the cat, and its print stays for 500 glances from the latest o
   var cat = Cat(27)
   for (patch, glances) in [(3, 300), (40, 500)] {
     expect cat.mood(true) != :watchful
-    cat.call_to(patch)
+    cat.notice_pat(patch)
     expect cat.mood(true) == :watchful
     for _ in 0..glances {
       expect cat.paw_print?.patch == patch
@@ -130,13 +130,13 @@ test "the cat comes to a print only if that patch has stayed sunnier than its ow
 
   var cat = Cat(27), sunshine = List.filled(patch_count, Percent(0))
   sunshine[sunniest] = 100
-  cat.call_to(patted)
+  cat.notice_pat(patted)
   for glance in 1..=200 {
     if glance == lit_from { sunshine[patted] = percent }
     cat.glance(sunshine)
     expect (cat.mood(true) == :stretching) == (125 <= glance < 170)
     expect (cat.paw_print is none) == (glance >= 170)
-    expect cat.is_coming_over() == (glance >= 170 and goal == patted)
+    expect cat.is_answering_pat() == (glance >= 170 and goal == patted)
   }
 
   expect cat.choice.patch == goal and cat.faces_left == (goal == sunniest)
@@ -144,15 +144,15 @@ test "the cat comes to a print only if that patch has stayed sunnier than its ow
 
 test "a pat on the cat's own patch doesn't keep it from the sun" {
   var cat = Cat(27)
-  cat.call_to(27)
+  cat.notice_pat(27)
   watch(edit cat, 25, 100, 170)
-  expect cat.choice.patch == 25 and not cat.is_coming_over() and cat.paw_print is none
+  expect cat.choice.patch == 25 and not cat.is_answering_pat() and cat.paw_print is none
 }
 
 test "a print counts up to its last glance, and no later" {
   (delay, goal) = each((330, 30), (331, 25))
   var cat = Cat(27), sunshine = List.filled(patch_count, Percent(0))
-  cat.call_to(30)
+  cat.notice_pat(30)
   for _ in 0..delay { cat.glance(sunshine) }
   sunshine[25] = 100
   sunshine[30] = 50
@@ -162,30 +162,30 @@ test "a print counts up to its last glance, and no later" {
 
 test "a print outlasts a stretch that comes to nothing" {
   var cat = Cat(27)
-  cat.call_to(25)
+  cat.notice_pat(25)
   watch(edit cat, 25, 100, 125)
   watch(edit cat, 25, 0, 45)
   expect cat.activity == :lying and cat.paw_print?.patch == 25
   watch(edit cat, 25, 100, 170)
-  expect cat.is_coming_over()
+  expect cat.is_answering_pat()
 }
 
 test "a pat during a walk waits for the next one" {
   var cat = Cat(27), sunshine = List.filled(patch_count, Percent(0))
-  is_first_called = each(true, false)
-  if is_first_called { cat.call_to(25) }
+  is_first_patted = each(true, false)
+  if is_first_patted { cat.notice_pat(25) }
   watch(edit cat, 25, 100, 170)
-  cat.call_to(30)
+  cat.notice_pat(30)
   sunshine[24] = 100
   sunshine[30] = 50
   while cat.mood(true) == :walking {
-    expect cat.is_coming_over() == is_first_called
+    expect cat.is_answering_pat() == is_first_patted
     cat.glance(sunshine)
   }
 
   expect cat.spot() == spot_of(25) and cat.paw_print?.patch == 30
   for _ in 0..170 { cat.glance(sunshine) }
-  expect cat.choice.patch == 30 and cat.is_coming_over()
+  expect cat.choice.patch == 30 and cat.is_answering_pat()
 }
 
 // The cat's rule, worked out slowly from all that it has seen since it lay down.
@@ -193,7 +193,7 @@ data Model {
   patch: Patch,
   seen: List<Sunshine> = [],
   got_up_at: Int? = none,
-  is_coming_over: Bool = false,
+  is_answering_pat: Bool = false,
 
   // The latest pat since it set off, and how long ago that was.
   patted: Patch? = none,
@@ -219,7 +219,7 @@ fn Model.print(self) -> Patch? {
 
 fn Model.end_stretch(edit self) {
   self = if @print() is some(patted) and @sunnier().has(patted) {
-    Model { patch: patted, is_coming_over: true }
+    Model { patch: patted, is_answering_pat: true }
   } else if @best() is some(best) {
     Model { patch: best }
   } else {
@@ -269,7 +269,7 @@ test "however the light comes and goes, the cat gets up, stays or sets off as a 
   for spell in spells {
     sunshine[model_patches[spell.patch]] = spell.light.percent
     if spell.pat is some(index) {
-      cat.call_to(model_patches[index])
+      cat.notice_pat(model_patches[index])
       model = Model { ..model, patted: model_patches[index], since_pat: 0s }
     }
 
@@ -284,11 +284,11 @@ test "however the light comes and goes, the cat gets up, stays or sets off as a 
 
       // All the sun goes to a far corner until it has arrived.
       while cat.mood(true) == :walking {
-        expect cat.is_coming_over() == model.is_coming_over
+        expect cat.is_answering_pat() == model.is_answering_pat
         watch(edit cat, 0, 100, 1)
       }
 
-      expect cat.spot() == spot_of(model.patch) and not cat.is_coming_over()
+      expect cat.spot() == spot_of(model.patch) and not cat.is_answering_pat()
     }
   }
 }

@@ -3,9 +3,9 @@ import ../rules/column { slat_count }
 import ../rules/patches { Patch }
 import ../rules/pencils { just_fallen }
 import ./bands { slat_band }
-import ./cat { PawPrint }
 import ./floor { spot_of }
 import ./geometry { point }
+import ./paw_print { PawPrint }
 import ./pencil { sill_spot }
 import ./room_helpers { GridPoint, dark_room, expect_between_its_slats, wedged }
 import ./target { Scenery, target_at }

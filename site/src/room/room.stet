@@ -1,15 +1,19 @@
 // Everything that moves, and how one part drives the next.
+//
+// The claims here spell out their figures on purpose: 5 steps to a glance, 500 glances to a paw
+// print and 0.004 seconds to a step. That way, a slip in one of the constants fails a proof.
 import ../rules/blinds { are_clear_of }
 import ../rules/patches { Patch }
 import ../rules/pencils { Pencil, Pencils, has_stepped }
 import ../rules/wedge { Wedge, can_stay }
 import ./bands { Band }
-import ./cat { Cat, Mood, PawPrint, glance_seconds, has_glanced, is_unmoved }
+import ./cat { Cat, Mood, glance_seconds, has_glanced, is_unmoved }
 import ./cord { Cord, Side }
 import ./day { Sun }
 import ./fingers { Fingers }
 import ./geometry { Point, mix }
 import ./noise { Noise, rail_noises, wand_noises }
+import ./paw_print { PawPrint }
 import ./pencil { Stance, nearest_wedge }
 import ./pencil_set { PencilSet }
 import ./pose { Figure }
@@ -36,7 +40,7 @@ pub type Room {
   pub readonly fingers: Fingers = Fingers(),
   pencil_set: PencilSet = PencilSet(),
 
-  // This is of the latest call of `advance`.
+  // What happened during the latest call of `advance`.
   pub readonly recap: Recap = Recap {},
 
   // How far the neighbor is peeking back, from 0 to 1.
@@ -129,7 +133,7 @@ pub fn Room.pat_floor(edit self, patch: Patch) {
   // It moves no slat, cord or pencil, and makes no noise.
   claim identical(self, Room { ..old self, cat: @cat })
 
-  @cat.call_to(patch)
+  @cat.notice_pat(patch)
 }
 
 pub fn Room.pencils(self) -> read Pencils { @pencil_set.pencils }

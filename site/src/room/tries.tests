@@ -120,7 +120,7 @@ test "a pat chooses between the patches that a pencil lights, and it's still a l
   if is_patted { room.pat_floor(patch_at(2, 5)) }
   wedge_in(edit room, 0, nearest_wedge(5, -135.0))
   play(edit room, edit tries, 36)
-  expect room.cat.choice.patch == patch_at(2, place) and room.cat.is_coming_over() == is_patted
+  expect room.cat.choice.patch == patch_at(2, place) and room.cat.is_answering_pat() == is_patted
   expect tries.is_done(:lure)
   if is_patted { expect (room.cat.sunshine - 26).abs() <= 2 }
 }

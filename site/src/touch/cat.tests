@@ -115,7 +115,7 @@ test "a tap on the bare floor beside the cat leaves a print, and doesn't stroke 
   expect not visit.is_purring() and not visit.has_ticked_stroke()
 }
 
-test "a tap on the floor beside the cat's head calls it there" {
+test "a tap on the floor beside the cat's head is a pat, which it answers" {
   set_time_limit(120s)
   visit = visit_dark_room(:desktop)
   wait(5s)
