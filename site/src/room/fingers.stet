@@ -9,14 +9,14 @@ const strum_finger = -10
 const peek_finger = -11
 
 pub type Fingers {
-  by_id: Map<Int, Finger> = Map(),
+  // By the number of the pointer that moves each.
+  pub readonly by_id: Map<Int, Finger> = Map(),
+
   pub readonly peek: Peek = Peek(),
   landing_plucks: List<Press> = [],  // These are waiting for the next step.
 }
 
 pub fn Fingers.new() -> Fingers { Fingers {} }
-
-pub fn Fingers.is_empty(self) -> Bool { @by_id.is_empty() }
 
 // Whether any finger is holding a peephole open.
 pub fn Fingers.is_peeking(self) -> Bool { @by_id.any((_, finger) => finger.is_peeking()) }

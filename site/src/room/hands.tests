@@ -50,7 +50,7 @@ test "a pointer that has let go moves nothing" {
   hands.release_all(edit room)
   hands.drag(edit room, 1, tassel - point(0.0, 200.0))
   room.advance(0.1)
-  expect room.cord(:right).pull == 0.0 and room.fingers.is_empty()
+  expect room.cord(:right).pull == 0.0 and room.fingers.by_id.is_empty()
 }
 
 test "a tap on the wand flips the slats, but a drag or an interrupted tap doesn't" {
@@ -91,7 +91,7 @@ test "a tap on the floor pats it, but not one that's interrupted or is on the ca
   expect printed(room) is none and not hands.is_pulling()
   hands.lift(edit room, 1)
   room.advance(0.1)
-  expect printed(room) == 2 and room.fingers.is_empty() and room.take_noises().is_empty()
+  expect printed(room) == 2 and room.fingers.by_id.is_empty() and room.take_noises().is_empty()
 }
 
 test "a pat allows a finger fewer than 8 pixels, even if it comes back to where it began" {
@@ -271,7 +271,7 @@ test "whatever two hands do, the slats are drawn in order and then spring straig
   hands.release_all(edit room)
   room.unwedge()
   room.advance(3.5)
-  expect room.fingers.is_empty()
+  expect room.fingers.by_id.is_empty()
   expect every slat in 0..slat_count { room.slats.bend(slat, last_station / 2).abs() < 1.0 }
 }
 
