@@ -4,7 +4,7 @@ import math { tau }
 import test_tabs { BoundingBox, BrowserTab, TestColor, becomes_true, wait }
 import ../helpers {
   camera_of, canvas, floor_pixel, haul, is_cat, is_fur_at_dusk, is_pad, level_blinds, news,
-  open_level_room, open_room, paint_of, point_at, press_at, prints, sill, ticked, wedged_news,
+  open_level_room, open_room, paint_of, point_at, press_at, prints, ticked, wedged_news,
 }
 import ../room/cat { Mood }
 import ../room/floor { Spot, spot_of }
